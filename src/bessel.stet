@@ -1,0 +1,36 @@
+// How a phase modulator divides light. At a depth of b radians, the peak of order n has J_n(b)² of
+// it. bessel.c gets J_n from the GNU C library.
+
+// jn's time grows with the order, and no modulator makes a comb this wide.
+pub const max_order = 10_000
+
+// A peak's distance from the carrier, which is order 0. The two sides are alike, so it has no sign.
+pub type Order = Int where 0 <= it <= max_order
+
+pub port Bessel {
+  // Returns jn(orders[i], depths[i]) for each i. It takes lists since a call costs more than a jn.
+  jn(orders: [Order], depths: [F64]) readonly -> List<F64>
+    require orders.size == depths.size
+    guarded claim result.size == depths.size
+    guarded claim every amplitude in result { -1.0 <= amplitude <= 1.0 }
+}
+
+pub data Range { low: F64, high: F64 }
+
+pub fn Range.at(value: F64) -> Range { Range { low: value, high: value } }
+
+// The fraction of the light in one order, at each depth.
+pub fn shares(order: Order, depths: [F64]) -> List<F64> {
+  Bessel.jn(List.filled(depths.size, order), depths).map(amplitude => amplitude * amplitude)
+}
+
+// Bounds an order's share at every depth between two that are `width` radians apart, given its
+// amplitudes at those two.
+pub fn share_between(first: F64, second: F64, width: F64) -> Range {
+  // |J_n''| is at most 1/2, so J_n stays this close to the straight line between its two ends.
+  bow = width * width / 16.0
+  low = min(first, second) - bow
+  high = max(first, second) + bow
+  least = if low <= 0.0 <= high { 0.0 } else { min(low * low, high * high) }
+  Range { low: least, high: min(max(low * low, high * high), 1.0) }
+}

@@ -1,0 +1,50 @@
+// These tests call the real C library.
+import math { pi }
+
+// Bessel's integral by the midpoint rule, which is exact to rounding while order + depth is well
+// under 800.
+fn plain_jn(order: Int, depth: F64) -> F64 {
+  var sum = 0.0
+  for i in 0..400 {
+    angle = pi * (F64(i) + 0.5) / 400.0
+    sum += (F64(order) * angle - depth * angle.sin()).cos()
+  }
+
+  sum / 400.0
+}
+
+test "jn gives the values in Abramowitz and Stegun's table 9.1" {
+  amplitudes = Bessel.jn([0, 1, 2, 0, 3], [1.0, 1.0, 5.0, 0.0, 0.0])
+  for i, expected in [0.765197686557967, 0.4400505857, 0.0465651163, 1.0, 0.0] {
+    expect amplitudes[i].is_near(expected, 1e-10)
+  }
+
+  expect Bessel.jn([], []).is_empty()
+}
+
+test "jn agrees with Bessel's integral" (order: u8, hundredths: u16) {
+  depth = F64(hundredths) / 200.0
+  expect (Bessel.jn([order], [depth])[0] - plain_jn(order, depth)).abs() < 1e-12
+}
+
+test "the shares of all the peaks add up to all the light" {
+  depth = each(0.0, 0.3, 2.404825557695773, 17.0)
+  var sum = shares(0, [depth])[0]
+  for order in 1..60 { sum += 2.0 * shares(order, [depth])[0] }
+  expect sum.is_near(1.0, 1e-12)
+}
+
+test "a share stays within its bounds between two depths" {
+  width = each(0.01, 0.3, 2.0, 7.0)
+  for order in 0..5 {
+    for start in 0..60 {
+      depths = List.filled_by(21, i => 0.2 * F64(start) + width * F64(i) / 20.0)
+      ends = Bessel.jn([order, order], [depths[0], depths[20]])
+      bounds = share_between(ends[0], ends[1], width)
+      expect shares(order, depths).all(share => bounds.low <= share <= bounds.high)
+    }
+  }
+}
+
+expect share_between(-0.5, -0.5, 0.0) == Range.at(0.25)
+expect share_between(-0.25, 0.5, 0.0) == Range { low: 0.0, high: 0.25 }
