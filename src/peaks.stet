@@ -1,0 +1,64 @@
+// The measured peaks, and how they're read from CSV.
+import csv
+import ./bessel { Order, max_order }
+
+// These ranges take any unit, and keep the fit's squares and ratios finite.
+pub type Magnitude = F64 where 1e-30 <= it <= 1e30, "has to be from 1e-30 to 1e30"
+pub type Height = F64 where -1e30 <= it <= 1e30, "has to be from -1e30 to 1e30"
+type Drive = F64 where it == 0.0 or 1e-30 <= it <= 1e30, "has to be 0, or from 1e-30 to 1e30"
+type SignedOrder = Int where -max_order <= it <= max_order, "has to be from -10000 to 10000"
+
+pub data Noise {
+  floor: Magnitude,
+  background: Magnitude,  // The standard deviation of any height, in the heights' unit.
+  scatter: F64,           // A further standard deviation, as a fraction of the height.
+}
+
+pub fn Noise.deviation(self, height: F64) -> F64 { @background.hypot(@scatter * height) }
+
+// A peak under the floor keeps no height, so the fit can't come to depend on one.
+pub type Reading = seen(Height) | under_floor
+
+pub data Peak { volts: F64, order: Order, reading: Reading }
+
+pub fn Noise.reading(self, height: Height) -> Reading {
+  claim if height < @floor { result is :under_floor } else { result == :seen(height) }
+
+  if height < @floor { :under_floor } else { :seen(height) }
+}
+
+// At least one of the peaks was seen, and at least one was measured with the drive on.
+pub type Measurements {
+  pub readonly peaks: List<Peak>,
+  pub readonly noise: Noise,
+  pub readonly top_volts: F64,
+}
+
+pub table Unusable | message: Str {
+  no_peaks         | "there are no peaks"
+  nothing_seen     | "every peak is under the noise floor (heights have to be linear, not in dB)"
+  never_driven     | "every peak was measured at 0 V, which says nothing about the modulator"
+}
+
+pub fn Measurements.new(take peaks: List<Peak>, noise: Noise) -> Measurements {
+  top_volts = peaks.max_by(peak => peak.volts)?.volts else fail Unusable.no_peaks
+  if peaks.all(peak => peak.reading is :under_floor) { fail Unusable.nothing_seen }
+  if top_volts == 0.0 { fail Unusable.never_driven }
+  Measurements { peaks, noise, top_volts }
+}
+
+pub fn Measurements.seen_count(self) -> Int { @peaks.count(peak => peak.reading is :seen(_)) }
+
+data Row { volts: Drive, order: SignedOrder, height: Height }
+Row is csv.Csv
+
+pub fn parse(text: Str, noise: Noise) -> Measurements {
+  rows = csv.decode<Row>(text, ',', csv.RecordOptions { trim_cells: true })
+  peaks = rows.map(row => Peak {
+    volts: row.volts,
+    order: row.order.abs(),
+    reading: noise.reading(row.height),
+  })
+
+  Measurements(peaks, noise)
+}

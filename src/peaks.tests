@@ -1,0 +1,39 @@
+const noise = Noise { floor: 3.0, background: 1.0, scatter: 0.02 }
+
+fn parse_rows(rows: Str) -> Measurements { parse("volts,order,height\n{rows}", noise) }
+
+test "a height is kept only from the floor up" {
+  measured = parse_rows("1.5,0,80\n2,-1,3\n0,2,2.99\n1,3,-0.4\n")
+  expect measured.peaks == [
+    Peak { volts: 1.5, order: 0, reading: :seen(80.0) },
+    Peak { volts: 2.0, order: 1, reading: :seen(3.0) },
+    Peak { volts: 0.0, order: 2, reading: :under_floor },
+    Peak { volts: 1.0, order: 3, reading: :under_floor },
+  ]
+  expect measured.top_volts == 2.0 and measured.seen_count() == 2
+}
+
+test "columns come in any order, with others among them" {
+  measured = parse("height,note,order,volts\r\n 1e2 ,warm, +1, 0.5\r\n", noise)
+  expect measured.peaks == [Peak { volts: 0.5, order: 1, reading: :seen(100.0) }]
+}
+
+test "a bad cell is refused with its line" {
+  row = each(
+    "-1,0,5",
+    "1,0.5,5",
+    "1,10001,5",
+    "1,0,",
+    "1,0,nan",
+    "1,0,1e31",
+    "inf,0,5",
+    "1e-40,0,5",
+  )
+  expect parse_rows("1,0,5\n{row}\n") fails csv.RecordError { line: 3, .. }
+}
+
+expect parse_rows("") fails Unusable.no_peaks
+expect parse_rows("1,0,-20\n2,0,-35\n") fails Unusable.nothing_seen
+expect parse_rows("0,0,100\n0,1,0\n") fails Unusable.never_driven
+
+expect Noise { floor: 9.0, background: 3.0, scatter: 0.25 }.deviation(16.0) == 5.0
