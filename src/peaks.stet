@@ -14,7 +14,10 @@ pub data Noise {
   scatter: F64,           // A further standard deviation, as a fraction of the height.
 }
 
-pub fn Noise.deviation(self, height: F64) -> F64 { @background.hypot(@scatter * height) }
+pub fn Noise.deviation(self, height: F64) -> F64 {
+  relative = @scatter * height
+  (@background * @background + relative * relative).sqrt()
+}
 
 // A peak under the floor keeps no height, so the fit can't come to depend on one.
 pub type Reading = seen(Height) | under_floor

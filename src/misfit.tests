@@ -1,0 +1,47 @@
+import ./peaks { Peak }
+
+const noise = Noise { floor: 10.0, background: 2.0, scatter: 0.0 }
+
+fn measure(heights: [F64]) -> Measurements {
+  Measurements(
+    heights.map(height => Peak { volts: 1.0, order: 0, reading: noise.reading(height) }),
+    noise,
+  )
+}
+
+fn fit(heights: [F64], shares: [F64]) -> Fit {
+  best(measure(heights), shares.map(share => Range.at(share)))
+}
+
+expect fit([50.0, 25.0], [0.5, 0.25]) == Fit { total: 100.0, misfit: 0.0 }
+expect fit([48.0, 52.0], [0.5, 0.5]) == Fit { total: 100.0, misfit: 2.0 }
+
+test "a peak under the floor costs nothing until the prediction passes the floor" {
+  faint = each(-3.0, 0.0, 9.9)
+  expect fit([80.0, faint], [0.5, 0.0]) == Fit { total: 160.0, misfit: 0.0 }
+  expect fit([80.0, faint], [0.5, 0.0625]) == Fit { total: 160.0, misfit: 0.0 }
+  expect fit([14.0, faint], [0.5, 0.5]) == Fit { total: 24.0, misfit: 2.0 }
+}
+
+test "a peak that's seen where there can be no light is all misfit" {
+  expect fit([20.0], [each(0.0, 1e-310)]) == Fit { total: 0.0, misfit: 100.0 }
+}
+
+data Trial { height: u8, share: u8, slack: u8 }
+
+test "no total beats the best one, and no share in a range beats the range" (trials: List<Trial>) {
+  measured = measure([40.0] + trials.map(trial => F64(trial.height)))
+  shares = [Range.at(0.3)] + trials.map(trial => Range.at(F64(trial.share) / 255.0))
+  found = best(measured, shares)
+  for factor in [0.0, 0.5, 0.999, 1.001, 2.0] {
+    expect found.misfit <= with_total(measured, shares, found.total * factor) + 1e-9
+  }
+
+  var widened = copy shares
+  for i, trial in trials {
+    widened[i + 1].low /= 1.0 + F64(trial.slack % 16)
+    widened[i + 1].high += F64(trial.slack / 16) / 100.0
+  }
+
+  expect best(measured, widened).misfit <= found.misfit + 1e-9
+}
