@@ -1,17 +1,5 @@
 // These tests call the real C library.
-import math { pi }
-
-// Bessel's integral by the midpoint rule, which is exact to rounding while order + depth is well
-// under 800.
-fn plain_jn(order: Int, depth: F64) -> F64 {
-  var sum = 0.0
-  for i in 0..400 {
-    angle = pi * (F64(i) + 0.5) / 400.0
-    sum += (F64(order) * angle - depth * angle.sin()).cos()
-  }
-
-  sum / 400.0
-}
+import ./bench { plain_jn }
 
 test "jn gives the values in Abramowitz and Stegun's table 9.1" {
   amplitudes = Bessel.jn([0, 1, 2, 0, 3], [1.0, 1.0, 5.0, 0.0, 0.0])

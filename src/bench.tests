@@ -1,0 +1,44 @@
+// A make-believe optical bench, for the other tests.
+import math { pi }
+import random
+import ./bessel { Order }
+import ./peaks { Measurements, Noise, Peak }
+
+pub const usual_noise = Noise { floor: 3.0, background: 1.0, scatter: 0.02 }
+
+// Bessel's integral by the midpoint rule, which is exact to rounding while order + depth is well
+// under 800.
+pub fn plain_jn(order: Int, depth: F64) -> F64 {
+  var sum = 0.0
+  for i in 0..400 {
+    angle = pi * (F64(i) + 0.5) / 400.0
+    sum += (F64(order) * angle - depth * angle.sin()).cos()
+  }
+
+  sum / 400.0
+}
+
+pub data Bench {
+  strength: F64,
+  total: F64 = 1000.0,
+  noise: Noise = usual_noise,
+  seed: Int? = none,  // Without one, the heights are exact.
+}
+
+pub fn Bench.height(self, volts: F64, order: Order) -> F64 {
+  @total * plain_jn(order, @strength * volts).powi(2)
+}
+
+// Measures each order at each voltage.
+pub fn Bench.measure(self, voltages: [F64], orders: [Order]) -> Measurements {
+  var found = List<Peak>(), rng = random.new(@seed else 0)
+  for volts in voltages {
+    for order in orders {
+      var height = @height(volts, order)
+      if @seed is not none { height += @noise.deviation(height) * rng.normal() }
+      found.push(Peak { volts, order, reading: @noise.reading(height) })
+    }
+  }
+
+  Measurements(found, @noise)
+}

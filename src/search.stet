@@ -1,0 +1,137 @@
+// Maps the misfit over a range of modulator strengths, in radians per volt.
+//
+// A fixed grid would step over the narrow dips that precise peaks make. So the range is cut into
+// cells, a cell is dropped only if a bound shows that nothing in it fits comparably well, and
+// what's left is cut finer.
+import ./bessel { Bessel, Range }
+import ./misfit
+import ./peaks { Measurements }
+
+// How far a chi-square can be above the best one and still be comparable: three standard
+// deviations.
+pub const margin = 9.0
+
+// Strengths are tried at whole positions along the range, so that a finer cut meets each earlier
+// point exactly.
+const last_position = 1 << 44
+
+// A stretch that hasn't been ruled out is cut until it has this many cells, each of which spans at
+// most this many radians at the top voltage.
+const min_cells = 64
+const max_cell_depth = 0.005
+
+pub data Trial { strength: F64, total: F64, misfit: F64 }
+
+fn amplitudes(measured: Measurements, strength: F64) -> List<F64> {
+  Bessel.jn(
+    measured.peaks.map(peak => peak.order),
+    measured.peaks.map(peak => strength * peak.volts),
+  )
+}
+
+fn squared(amplitudes: [F64]) -> List<Range> {
+  amplitudes.map(amplitude => Range.at(amplitude * amplitude))
+}
+
+fn trial_of(measured: Measurements, strength: F64, amplitudes: [F64]) -> Trial {
+  fit = misfit.best(measured, squared(amplitudes))
+  Trial { strength, total: fit.total, misfit: fit.misfit }
+}
+
+pub fn trial(measured: Measurements, strength: F64) -> Trial {
+  trial_of(measured, strength, amplitudes(measured, strength))
+}
+
+// The strength and the total use up two of the peaks that were seen.
+pub fn degrees_of_freedom(measured: Measurements) -> F64 { F64(max(measured.seen_count() - 2, 1)) }
+
+// The largest misfit that's comparable with `best`. If the peaks scatter more than their stated
+// noise, the margin grows to match, so that understating the noise can't hide a rival.
+pub fn threshold(measured: Measurements, best: F64) -> F64 {
+  scaled = margin * best / degrees_of_freedom(measured)
+  if scaled > margin { best + scaled } else { best + margin }
+}
+
+// `cells` cells in a row, starting at the position `start`. `width` is a power of two.
+data Stretch { start: Int, cells: Int, width: Int }
+
+fn Stretch.finer(self) -> Stretch {
+  var cells = @cells * 2, width = @width / 2
+  while cells < 2 * min_cells and width > 1 {
+    cells *= 2
+    width /= 2
+  }
+
+  Stretch { start: @start, cells, width }
+}
+
+fn Stretch.is_resolved(self, whole_depth: F64) -> Bool {
+  cell_depth = whole_depth * F64(@width) / F64(last_position)
+  @width == 1 or (@cells >= min_cells and cell_depth <= max_cell_depth)
+}
+
+fn strength_at(searched: Range, position: Int) -> F64 {
+  fraction = F64(position) / F64(last_position)
+  searched.low * (1.0 - fraction) + searched.high * fraction
+}
+
+// Cell i lies between trials i and i + 1, and no strength in it has a misfit under bounds[i].
+data Sweep { trials: List<Trial>, bounds: List<F64> }
+
+fn sweep(measured: Measurements, searched: Range, stretch: Stretch) -> Sweep {
+  var trials = List<Trial>(), bounds = List<F64>(), previous = List<F64>()
+  for edge in 0..=stretch.cells {
+    strength = strength_at(searched, stretch.start + edge * stretch.width)
+    current = amplitudes(measured, strength)
+    right = trial_of(measured, strength, current)
+    if trials.last() is some(left) {
+      shares = List.filled_by(current.size, i => {
+        depth_apart = (strength - left.strength) * measured.peaks[i].volts
+        bessel.share_between(previous[i], current[i], depth_apart)
+      })
+
+      // Counting the edges means that rounding can't drop the cell beside the best trial.
+      bounds.push(min(misfit.best(measured, shares).misfit, min(left.misfit, right.misfit)))
+    }
+
+    trials.push(right)
+    previous = current
+  }
+
+  Sweep { trials, bounds }
+}
+
+// The runs of cells that can't be ruled out, each as its first cell and its length.
+fn open_runs(bounds: [F64], threshold: F64) -> List<(Int, Int)> {
+  var runs = List<(Int, Int)>(), first = 0
+  for cell in 0..=bounds.size {
+    if cell < bounds.size and bounds[cell] <= threshold { continue }
+    if cell > first { runs.push((first, cell - first)) }
+    first = cell + 1
+  }
+
+  runs
+}
+
+// Returns trials in order of strength, which lie close together wherever the fit may be comparable
+// with the best.
+pub fn profile(measured: Measurements, searched: Range) -> List<Trial> {
+  whole_depth = (searched.high - searched.low) * measured.top_volts
+  var pending = Deque<Stretch>(), kept = List<Trial>(), best = F64.infinity()
+  pending.push_back(Stretch { start: 0, cells: 1, width: last_position }.finer())
+  while pending.pop_front() is some(stretch) {
+    swept = sweep(measured, searched, stretch)
+    for tried in swept.trials { best = min(best, tried.misfit) }
+    for (first, cells) in open_runs(swept.bounds, threshold(measured, best)) {
+      run = Stretch { start: stretch.start + first * stretch.width, cells, width: stretch.width }
+      if run.is_resolved(whole_depth) {
+        kept.extend(swept.trials[first..first + cells + 1])
+      } else {
+        pending.push_back(run.finer())
+      }
+    }
+  }
+
+  kept.sort_by(tried => tried.strength)
+  kept
+}

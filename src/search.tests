@@ -1,0 +1,41 @@
+import ./bench { Bench }
+import ./peaks { Noise }
+
+const searched = Range { low: 0.01, high: 10.0 }
+
+fn lowest(trials: [Trial]) -> Trial { trials.min_by(tried => tried.misfit) else panic("no trials") }
+
+test open_runs {
+  [], 5.0                        => []
+  [9.0, 9.0], 5.0                => []
+  [1.0, 5.0, 9.0, 9.0, 2.0], 5.0 => [(0, 2), (4, 1)]
+}
+
+test "the margin is 9, or more if the peaks scatter more than their noise" {
+  measured = Bench { strength: 0.6 }.measure([1.0, 2.0, 3.0], [0, 1])
+  expect threshold(measured, 0.0) == 9.0
+  expect threshold(measured, 4.0) == 13.0
+  expect threshold(measured, 40.0) == 130.0
+}
+
+test "the search closes in on the true strength, however precise the peaks are" {
+  background = each(1.0, 1e-3, 1e-7)
+  noise = Noise { floor: 3.0 * background, background, scatter: 0.0 }
+  measured = Bench { strength: 1.2345, noise }.measure([1.0, 2.0, 3.0], [0, 1, 2])
+  trials = profile(measured, searched)
+  expect lowest(trials).misfit < 0.1
+  expect (lowest(trials).strength - 1.2345).abs() < background * 1e-4
+  expect trials.size < 1000
+}
+
+test "no strength inside a cell fits better than the cell's bound" (seed: u8, hundredths: u8) {
+  bench = Bench { strength: 0.1 + F64(hundredths) / 100.0, seed: Int(seed) }
+  measured = bench.measure([0.0, 1.0, 2.5], [0, 1, 3])
+  swept = sweep(measured, searched, Stretch { start: 0, cells: 64, width: last_position / 256 })
+  for cell, bound in swept.bounds {
+    (left, right) = (swept.trials[cell].strength, swept.trials[cell + 1].strength)
+    for fraction in [0.1, 0.5, 0.8] {
+      expect bound <= trial(measured, left + (right - left) * fraction).misfit + 1e-9
+    }
+  }
+}
