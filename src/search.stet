@@ -55,6 +55,10 @@ pub fn threshold(measured: Measurements, best: F64) -> F64 {
 // `cells` cells in a row, starting at the position `start`. `width` is a power of two.
 data Stretch { start: Int, cells: Int, width: Int }
 
+fn Stretch.part(self, first: Int, cells: Int) -> Stretch {
+  Stretch { start: @start + first * @width, cells, width: @width }
+}
+
 fn Stretch.finer(self) -> Stretch {
   var cells = @cells * 2, width = @width / 2
   while cells < 2 * min_cells and width > 1 {
@@ -101,16 +105,21 @@ fn sweep(measured: Measurements, searched: Range, stretch: Stretch) -> Sweep {
   Sweep { trials, bounds }
 }
 
-// The runs of cells that can't be ruled out, each as its first cell and its length.
-fn open_runs(bounds: [F64], threshold: F64) -> List<(Int, Int)> {
-  var runs = List<(Int, Int)>(), first = 0
-  for cell in 0..=bounds.size {
-    if cell < bounds.size and bounds[cell] <= threshold { continue }
-    if cell > first { runs.push((first, cell - first)) }
+// Whether a cell may hold a fit that's much better than those at its edges.
+fn Sweep.may_hide_dip(self, cell: Int) -> Bool {
+  @bounds[cell] < 0.9 * min(@trials[cell].misfit, @trials[cell + 1].misfit) - 1.0
+}
+
+// The runs of chosen cells from `start` up to `end`, each as its first cell and its length.
+fn runs(start: Int, end: Int, is_chosen: fn(Int) -> Bool) -> List<(Int, Int)> {
+  var found = List<(Int, Int)>(), first = start
+  for cell in start..=end {
+    if cell < end and is_chosen(cell) { continue }
+    if cell > first { found.push((first, cell - first)) }
     first = cell + 1
   }
 
-  runs
+  found
 }
 
 // Returns trials in order of strength, which lie close together wherever the fit may be comparable
@@ -122,16 +131,26 @@ pub fn profile(measured: Measurements, searched: Range) -> List<Trial> {
   while pending.pop_front() is some(stretch) {
     swept = sweep(measured, searched, stretch)
     for tried in swept.trials { best = min(best, tried.misfit) }
-    for (first, cells) in open_runs(swept.bounds, threshold(measured, best)) {
-      run = Stretch { start: stretch.start + first * stretch.width, cells, width: stretch.width }
-      if run.is_resolved(whole_depth) {
-        kept.extend(swept.trials[first..first + cells + 1])
-      } else {
-        pending.push_back(run.finer())
+    comparable = threshold(measured, best)
+    for (first, cells) in runs(0, stretch.cells, cell => swept.bounds[cell] <= comparable) {
+      open = stretch.part(first, cells)
+      if not open.is_resolved(whole_depth) {
+        pending.push_back(open.finer())
+        continue
+      }
+
+      kept.extend(swept.trials[first..first + cells + 1])
+
+      // A dip beside a Bessel function's null can be far narrower than the stretch around it. But a
+      // long run of doubtful cells is just a loose bound, and chasing that might never end.
+      for (from, count) in runs(first, first + cells, cell => swept.may_hide_dip(cell)) {
+        doubtful = stretch.part(from, count)
+        if not doubtful.is_resolved(whole_depth) { pending.push_back(doubtful.finer()) }
       }
     }
   }
 
   kept.sort_by(tried => tried.strength)
+  kept.dedup_by(tried => tried.strength)
   kept
 }

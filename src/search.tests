@@ -5,11 +5,8 @@ const searched = Range { low: 0.01, high: 10.0 }
 
 fn lowest(trials: [Trial]) -> Trial { trials.min_by(tried => tried.misfit) else panic("no trials") }
 
-test open_runs {
-  [], 5.0                        => []
-  [9.0, 9.0], 5.0                => []
-  [1.0, 5.0, 9.0, 9.0, 2.0], 5.0 => [(0, 2), (4, 1)]
-}
+expect runs(0, 0, _ => true).is_empty() and runs(0, 2, _ => false).is_empty()
+expect runs(1, 6, cell => cell != 3 and cell != 4) == [(1, 2), (5, 1)]
 
 test "the margin is 9, or more if the peaks scatter more than their noise" {
   measured = Bench { strength: 0.6 }.measure([1.0, 2.0, 3.0], [0, 1])
@@ -38,4 +35,10 @@ test "no strength inside a cell fits better than the cell's bound" (seed: u8, hu
       expect bound <= trial(measured, left + (right - left) * fraction).misfit + 1e-9
     }
   }
+}
+
+test "a narrow dip is found though every coarse trial fits equally badly" {
+  noise = Noise { floor: 1e-8, background: 3e-9, scatter: 0.02 }
+  measured = Bench { strength: 2.4047, noise }.measure([0.0, 1.0], [0])
+  expect lowest(profile(measured, Range { low: 0.01, high: 4.0 })).misfit < 0.1
 }
