@@ -1,0 +1,133 @@
+// Finds every calibration that fits comparably well with the best.
+import math { pi }
+import ./bessel { Range }
+import ./peaks { Measurements }
+import ./search { Trial }
+
+// Dips with a lower ridge than this between them are one valley, so that rounding doesn't turn a
+// flat stretch into hundreds of rivals.
+const least_ridge = 0.01
+
+// Enough to narrow any interval to a trillionth.
+const halvings = 40
+
+// `strengths` is the interval around `best` that also fits comparably well.
+pub data Calibration { best: Trial, strengths: Range }
+
+// Converts between a strength and Vpi, the voltage for a depth of pi radians, in either direction.
+pub fn invert(strength_or_vpi: F64) -> F64 { pi / strength_or_vpi }
+
+// `left` and `right` are the tops of its sides.
+data Valley { left: Trial, bottom: Trial, right: Trial }
+
+// Splits a profile into valleys, each as the positions of its left side, bottom and right side.
+fn split_at_ridges(misfits: [F64]) -> List<(Int, Int, Int)> {
+  require not misfits.is_empty()
+
+  var found = List<(Int, Int, Int)>(), left = 0, bottom = 0, ridge = 0
+  for at, misfit in misfits {
+    if misfits[ridge] - max(misfits[bottom], misfit) >= least_ridge {
+      found.push((left, bottom, ridge))
+      left = ridge
+      bottom = at
+      ridge = at
+    } else if misfit < misfits[bottom] {
+      bottom = at
+      ridge = at
+    } else if misfit > misfits[ridge] {
+      ridge = at
+    }
+  }
+
+  found.push((left, bottom, misfits.size - 1))
+  found
+}
+
+fn halfway(measured: Measurements, a: Trial, b: Trial) -> Trial {
+  search.trial(measured, (a.strength + b.strength) / 2.0)
+}
+
+// Closes in on the lowest point between the neighbors of profile[at].
+fn polish(measured: Measurements, profile: [Trial], at: Int) -> Trial {
+  var left = profile[max(at - 1, 0)], bottom = profile[at]
+  var right = profile[min(at + 1, profile.size - 1)]
+  for _ in 0..halvings {
+    (before, after) = (halfway(measured, left, bottom), halfway(measured, bottom, right))
+    if before.misfit < bottom.misfit and before.misfit <= after.misfit {
+      right = bottom
+      bottom = before
+    } else if after.misfit < bottom.misfit {
+      left = bottom
+      bottom = after
+    } else {
+      left = before
+      right = after
+    }
+  }
+
+  bottom
+}
+
+fn valleys(measured: Measurements, searched: Range) -> List<Valley> {
+  profile = search.profile(measured, searched)
+  split_at_ridges(profile.map(tried => tried.misfit)).map(((left, bottom, right)) => Valley {
+    left: profile[left],
+    bottom: polish(measured, profile, bottom),
+    right: profile[right],
+  })
+}
+
+// The strength at which a valley's side rises past the threshold, or its top if it never does.
+fn edge(measured: Measurements, bottom: Trial, top: Trial, threshold: F64) -> F64 {
+  if top.misfit <= threshold { return top.strength }
+  var inside = bottom, outside = top
+  for _ in 0..halvings {
+    middle = halfway(measured, inside, outside)
+    if middle.misfit <= threshold { inside = middle } else { outside = middle }
+  }
+
+  inside.strength
+}
+
+fn survivors(measured: Measurements, found: [Valley], threshold: F64) -> List<Calibration> {
+  // A valley becomes a calibration if its misfit is within the threshold, and only then.
+  claim every valley in found {
+    if valley.bottom.misfit <= threshold {
+      any kept in result { identical(kept.best, valley.bottom) }
+    }
+  }
+
+  claim every kept in result { kept.best.misfit <= threshold }
+
+  var calibrations = List<Calibration>()
+  for valley in found {
+    if valley.bottom.misfit <= threshold {
+      low = edge(measured, valley.bottom, valley.left, threshold)
+      high = edge(measured, valley.bottom, valley.right, threshold)
+      calibrations.push(Calibration { best: valley.bottom, strengths: Range { low, high } })
+    }
+  }
+
+  calibrations
+}
+
+// `rivals` has the best fit first. `threshold` is the largest misfit that counted as comparable.
+pub data Findings { rivals: List<Calibration>, threshold: F64 }
+
+pub fn find(measured: Measurements, searched: Range) -> Findings {
+  found = valleys(measured, searched)
+  best = found.min_by(valley => valley.bottom.misfit) else panic("a profile has a valley")
+  threshold = search.threshold(measured, best.bottom.misfit)
+  var rivals = survivors(measured, found, threshold)
+
+  // Misfits that print alike are a tie, which the weaker modulator wins.
+  rivals.sort_by(rival => (rival.best.misfit.round_to(2), rival.best.strength))
+  Findings { rivals, threshold }
+}
+
+// Whether noise would give so large a misfit less than one time in a thousand, by Wilson and
+// Hilferty's approximation to the chi-square distribution.
+pub fn is_poor_fit(misfit: F64, degrees_of_freedom: F64) -> Bool {
+  variance = 2.0 / (9.0 * degrees_of_freedom)
+  misfit > degrees_of_freedom * (1.0 - variance + 3.09 * variance.sqrt()).powi(3)
+}

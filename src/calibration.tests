@@ -1,0 +1,135 @@
+import ./bench { Bench }
+import ./bessel { Bessel }
+import ./peaks { Noise }
+
+const searched = Range { low: 0.01, high: 8.0 }
+const first_null = 2.404825557695773  // of the carrier, in radians
+
+fn covers(rivals: [Calibration], strength: F64) -> Bool {
+  rivals.any(rival => rival.strengths.low <= strength <= rival.strengths.high)
+}
+
+test split_at_ridges {
+  [4.0]                          => [(0, 0, 0)]
+  [3.0, 2.0, 1.0]                => [(0, 2, 2)]
+  [1.0, 1.001, 1.0, 1.001]       => [(0, 0, 3)]
+  [9.0, 1.0, 5.0, 4.0, 2.0, 8.0] => [(0, 1, 2), (2, 4, 5)]
+  [1.0, 2.0, 0.0]                => [(0, 0, 1), (1, 2, 2)]
+}
+
+test "a full sweep leaves one calibration" {
+  measured = Bench { strength: 0.75 }.measure([0.5, 1.3, 2.0, 3.1], [0, 1, 2])
+  [only] = find(measured, searched).rivals else panic("expected one calibration")
+  expect only.best.strength.is_near(0.75, 1e-7) and only.best.total.is_near(1000.0, 1e-3)
+  for side in [only.strengths.low, only.strengths.high] {
+    expect search.trial(measured, side).misfit.is_near(9.0, 1e-6)
+  }
+}
+
+test "a carrier that vanishes leaves a rival at each of its nulls" {
+  measured = Bench { strength: first_null / 2.0 }.measure([0.0, 2.0], [0])
+  rivals = find(measured, searched).rivals
+  expect rivals.size == 5
+  for null in [first_null, 5.52008, 8.65373, 11.79153, 14.93092] {
+    expect covers(rivals, null / 2.0)
+  }
+}
+
+test "twins on either side of a null are both found, however close" {
+  gap = each(1e-2, 1e-4, 1e-6)
+  noise = Noise { floor: gap * gap, background: gap * gap / 3.0, scatter: 0.02 }
+  measured = Bench { strength: first_null - gap, noise }.measure([0.0, 1.0], [0])
+  rivals = find(measured, Range { low: 0.01, high: 4.0 }).rivals
+  expect rivals.size == 2
+  expect covers(rivals, first_null - gap) and covers(rivals, first_null + gap)
+  expect not covers(rivals, first_null)
+}
+
+test "an upper limit rules out the rivals that would exceed it" {
+  bench = Bench { strength: 0.6 }
+  expect find(bench.measure([2.0], [0, 1]), searched).rivals.size > 5
+  expect bench.height(2.0, 4) < bench.noise.floor
+  expect find(bench.measure([2.0], [0, 1, 4, 5, 6]), searched).rivals.size == 1
+}
+
+test "one peak fits any strength, and is one wide calibration" {
+  weak = Range { low: 0.01, high: 2.0 }
+  rivals = find(Bench { strength: 0.6 }.measure([1.0], [1]), weak).rivals
+  expect rivals.map(rival => rival.strengths) == [weak]
+}
+
+// The misfit from its definition, with the total found by a ternary search.
+fn plain_misfit(measured: Measurements, strength: F64) -> F64 {
+  amplitudes = Bessel.jn(
+    measured.peaks.map(peak => peak.order),
+    measured.peaks.map(peak => strength * peak.volts),
+  )
+
+  var low = -10.0, high = 60.0
+  for _ in 0..60 {
+    third = (high - low) / 3.0
+    first = plain_chi_square(measured, amplitudes, (low + third).exp())
+    second = plain_chi_square(measured, amplitudes, (high - third).exp())
+    if first < second { high -= third } else { low += third }
+  }
+
+  plain_chi_square(measured, amplitudes, low.exp())
+}
+
+fn plain_chi_square(measured: Measurements, amplitudes: [F64], total: F64) -> F64 {
+  Noise { floor, background, scatter } = measured.noise
+  var sum = 0.0
+  for i, peak in measured.peaks {
+    predicted = total * amplitudes[i] * amplitudes[i]
+    (height, miss) = match peak.reading {
+      :seen(seen) => (F64(seen), predicted - seen)
+      :under_floor => (F64(floor), max(predicted - floor, 0.0))
+    }
+
+    sum += miss * miss / (background * background + scatter * scatter * height * height)
+  }
+
+  sum
+}
+
+type Plan = carrier_only | one_spectrum | sidebands_only | sweep
+
+test "the calibrations cover just what a plain scan accepts" (plan: Plan, seed: u8, step: u8) {
+  set_time_limit(120s)
+  bench = Bench { strength: 0.3 + F64(step) / 100.0, seed: Int(seed) }
+  measured = match plan {
+    :carrier_only => bench.measure([0.0, 1.0, 2.0], [0])
+    :one_spectrum => bench.measure([2.0], [0, 1, 2])
+    :sidebands_only => bench.measure([0.7, 2.0], [1, 2])
+    :sweep => bench.measure([0.5, 1.1, 2.0], [0, 1])
+  }
+
+  findings = find(measured, Range { low: 0.05, high: 5.0 })
+  best = findings.rivals[0].best
+  expect (plain_misfit(measured, best.strength) - best.misfit).abs() < 1e-3
+  for point in 0..990 {
+    strength = 0.051 + F64(point) / 200.0
+    misfit = plain_misfit(measured, strength)
+    expect misfit > best.misfit - 0.011  // The order of rivals goes by two decimal places.
+    if (misfit - findings.threshold).abs() > 0.01 {
+      expect covers(findings.rivals, strength) == (misfit < findings.threshold)
+    }
+  }
+}
+
+test "the true strength survives nearly every noisy sweep" {
+  missed = List.filled_by(100, seed => {
+    bench = Bench { strength: 0.2 + F64(seed) / 30.0, seed }
+    not covers(find(bench.measure([0.6, 1.0, 2.0], [0, 1, 2]), searched).rivals, bench.strength)
+  })
+
+  expect missed.count(is_missed => is_missed) <= 2
+}
+
+// The tables give 29.59 for ten degrees of freedom, and 149.45 for a hundred.
+test is_poor_fit {
+  29.0, 10.0   => false
+  30.0, 10.0   => true
+  149.0, 100.0 => false
+  150.0, 100.0 => true
+}
