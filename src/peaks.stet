@@ -10,8 +10,8 @@ type SignedOrder = Int where -max_order <= it <= max_order, "has to be from -100
 
 pub data Noise {
   floor: Magnitude,
-  background: Magnitude,  // The standard deviation of any height, in the heights' unit.
-  scatter: F64,           // A further standard deviation, as a fraction of the height.
+  background: F64,  // The standard deviation of any height, in the heights' unit.
+  scatter: F64,     // A further standard deviation, as a fraction of the height.
 }
 
 pub fn Noise.deviation(self, height: F64) -> F64 {
@@ -37,10 +37,14 @@ pub type Measurements {
   pub readonly top_volts: F64,
 }
 
-pub table Unusable | message: Str {
+pub table Unusable | message: LogLine {
   no_peaks         | "there are no peaks"
   nothing_seen     | "every peak is under the noise floor (heights have to be linear, not in dB)"
   never_driven     | "every peak was measured at 0 V, which says nothing about the modulator"
+}
+
+pub Unusable is Shown {
+  fn text(self) -> LogLine { @message }
 }
 
 pub fn Measurements.new(take peaks: List<Peak>, noise: Noise) -> Measurements {

@@ -1,0 +1,33 @@
+// Everything that the command works out, before it's put into words.
+import ./bessel { Range }
+import ./calibration { Calibration, invert }
+import ./peaks { Magnitude, Measurements }
+import ./search
+
+// The deepest modulation that's searched, in radians. The time that a search takes grows with it.
+const max_depth = 10_000.0
+
+pub data Request { min_vpi: Magnitude? = none, max_vpi: Magnitude? = none }
+
+pub data Analysis { searched: Range, rivals: List<Calibration>, is_poor_fit: Bool }
+
+pub table BadRange | message: Str {
+  empty            | "--min-vpi has to be below --max-vpi (by default 1/10 and 1000 times the top voltage)"
+  too_deep         | "--min-vpi is so low that the top voltage would modulate by over 10000 rad"
+}
+
+fn strengths_to_search(request: Request, top_volts: F64) -> Range {
+  min_vpi: F64 = request.min_vpi else (top_volts / 10.0)
+  max_vpi: F64 = request.max_vpi else (top_volts * 1000.0)
+  searched = Range { low: invert(max_vpi), high: invert(min_vpi) }
+  if searched.low >= searched.high { fail BadRange.empty }
+  if searched.high * top_volts > max_depth { fail BadRange.too_deep }
+  searched
+}
+
+pub fn analyze(measured: Measurements, request: Request) -> Analysis {
+  searched = strengths_to_search(request, measured.top_volts)
+  rivals = calibration.find(measured, searched).rivals
+  is_poor_fit = calibration.is_poor_fit(rivals[0].best.misfit, search.degrees_of_freedom(measured))
+  Analysis { searched, rivals, is_poor_fit }
+}
