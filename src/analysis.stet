@@ -1,11 +1,8 @@
 // Everything that the command works out, before it's put into words.
-import ./bessel { Range }
+import ./bessel { Range, max_depth }
 import ./calibration { Calibration, invert }
 import ./peaks { Magnitude, Measurements }
 import ./search
-
-// The deepest modulation that's searched, in radians. The time that a search takes grows with it.
-const max_depth = 10_000.0
 
 pub data Request { min_vpi: Magnitude? = none, max_vpi: Magnitude? = none }
 

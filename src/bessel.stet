@@ -4,6 +4,9 @@
 // jn's time grows with the order, and no modulator makes a comb this wide.
 pub const max_order = 10_000
 
+// The deepest modulation that's looked at, in radians. The time that a search takes grows with it.
+pub const max_depth = 10_000.0
+
 // A peak's distance from the carrier, which is order 0. The two sides are alike, so it has no sign.
 pub type Order = Int where 0 <= it <= max_order
 
@@ -19,6 +22,14 @@ pub data Range { low: F64, high: F64 }
 
 pub fn Range.at(value: F64) -> Range { Range { low: value, high: value } }
 
+pub fn Range.times(self, factor: F64) -> Range {
+  Range { low: @low * factor, high: @high * factor }
+}
+
+pub fn Range.union(self, other: Range) -> Range {
+  Range { low: min(@low, other.low), high: max(@high, other.high) }
+}
+
 // The fraction of the light in one order, at each depth.
 pub fn shares(order: Order, depths: [F64]) -> List<F64> {
   Bessel.jn(List.filled(depths.size, order), depths).map(amplitude => amplitude * amplitude)
@@ -33,4 +44,19 @@ pub fn share_between(first: F64, second: F64, width: F64) -> Range {
   high = max(first, second) + bow
   least = if low <= 0.0 <= high { 0.0 } else { min(low * low, high * high) }
   Range { low: least, high: min(max(low * low, high * high), 1.0) }
+}
+
+// Bounds an order's share over a range of depths. The bounds are close for up to 30 radians or so,
+// and looser beyond that.
+pub fn share_over(order: Order, depths: Range) -> Range {
+  pieces = ((depths.high - depths.low) / 0.02).ceil().to_int_clamped(1, 256)
+  width = (depths.high - depths.low) / F64(pieces)
+  edges = List.filled_by(pieces + 1, edge => depths.low + width * F64(edge))
+  amplitudes = Bessel.jn(List.filled(edges.size, order), edges)
+  var bounds = share_between(amplitudes[0], amplitudes[1], width)
+  for piece in 1..pieces {
+    bounds = bounds.union(share_between(amplitudes[piece], amplitudes[piece + 1], width))
+  }
+
+  bounds
 }

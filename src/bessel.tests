@@ -36,3 +36,8 @@ test "a share stays within its bounds between two depths" {
 
 expect share_between(-0.5, -0.5, 0.0) == Range.at(0.25)
 expect share_between(-0.25, 0.5, 0.0) == Range { low: 0.0, high: 0.25 }
+
+test "a range of depths that holds a null and a crest has both in its bounds" {
+  bounds = share_over(1, Range { low: 1.0, high: 4.5 })
+  expect bounds.low == 0.0 and 0.33856 < bounds.high < 0.3387
+}
