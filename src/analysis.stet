@@ -1,12 +1,24 @@
 // Everything that the command works out, before it's put into words.
 import ./bessel { Range, max_depth }
 import ./calibration { Calibration, invert }
+import ./drive { Division, Recommendation }
+import ./generator { Generator }
 import ./peaks { Magnitude, Measurements }
 import ./search
 
-pub data Request { min_vpi: Magnitude? = none, max_vpi: Magnitude? = none }
+pub data Request {
+  generator: Generator,
+  wanted: Division,
+  min_vpi: Magnitude?,
+  max_vpi: Magnitude?,
+}
 
-pub data Analysis { searched: Range, rivals: List<Calibration>, is_poor_fit: Bool }
+pub data Analysis {
+  searched: Range,
+  rivals: List<Calibration>,
+  is_poor_fit: Bool,
+  drives: List<Recommendation>,  // One for each rival, or none if no division is wanted.
+}
 
 pub table BadRange | message: Str {
   empty            | "--min-vpi has to be below --max-vpi (by default 1/10 and 1000 times the top voltage)"
@@ -23,8 +35,20 @@ fn strengths_to_search(request: Request, top_volts: F64) -> Range {
 }
 
 pub fn analyze(measured: Measurements, request: Request) -> Analysis {
+  // No recommended voltage is above the limit or between the generator's steps.
+  claim if succeeds {
+    every advice in result.drives { request.generator.allows(advice.volts) }
+  }
+
   searched = strengths_to_search(request, measured.top_volts)
   rivals = calibration.find(measured, searched).rivals
   is_poor_fit = calibration.is_poor_fit(rivals[0].best.misfit, search.degrees_of_freedom(measured))
-  Analysis { searched, rivals, is_poor_fit }
+  var drives = List<Recommendation>()
+  if not request.wanted.targets.is_empty() {
+    for rival in rivals {
+      drives.push(drive.recommend(rival, request.wanted, request.generator))
+    }
+  }
+
+  Analysis { searched, rivals, is_poor_fit, drives }
 }

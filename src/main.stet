@@ -3,24 +3,34 @@ import cli
 import io
 import system
 import ./analysis { Request }
-import ./peaks { Magnitude, Noise }
+import ./drive { Division, Target }
+import ./generator { Generator, PositiveVolts }
+import ./peaks { Magnitude, Noise, SignedOrder }
 import ./report
 
 type Percent = F64 where 0.0 <= it <= 100.0, "has to be a percentage from 0 to 100"
 
 // Infers a phase modulator's strength from the heights of its spectral peaks.
 data Options {
-  file: cli.FileOrDash,    // CSV with the columns volts, order and height, or - for standard input
-  floor: Magnitude,        // the noise floor: a lower peak is only an upper limit
-  noise: Magnitude?,       // any height's standard deviation (default: a third of the floor)
+  file: cli.FileOrDash,  // CSV with the columns volts, order and height, or - for standard input
+  floor: Magnitude,  // the noise floor: a lower peak is only an upper limit
+  limit: PositiveVolts,  // the most that the equipment can take
+  step: PositiveVolts,  // the generator's step
+  want: List<(SignedOrder, Percent)>,  // the share of all the light that's wanted in one peak
+  tolerance: Percent = 1.0,  // how many percentage points a share may be off
+  noise: Magnitude?,  // any height's standard deviation (default: a third of the floor)
   scatter: Percent = 2.0,  // a further standard deviation, in percent of the height
-  min_vpi: Magnitude?,     // the lowest Vpi to try (default: a tenth of the file's top voltage)
-  max_vpi: Magnitude?,     // the highest Vpi to try (default: 1000 times that voltage)
-}
+  min_vpi: Magnitude?,  // the lowest Vpi to try (default: a tenth of the file's top voltage)
+  max_vpi: Magnitude?,  // the highest Vpi to try (default: 1000 times that voltage)
+} where step <= limit, "--step is above --limit"
 
 Options is cli.Cli {
   file as "PEAKS",
   floor as "--floor HEIGHT",
+  limit as "--limit VOLTS",
+  step as "--step VOLTS",
+  want as "--want ORDER=PERCENT",
+  tolerance as "--tolerance POINTS",
   noise as "--noise HEIGHT",
   scatter as "--scatter PERCENT",
   min_vpi as "--min-vpi VOLTS",
@@ -47,10 +57,23 @@ fn read_peaks(options: Options) -> peaks.Measurements {
   peaks.parse(text, noise) catch e { fail refusal("{e}") }
 }
 
+fn request(options: Options) -> Request {
+  // The generator is the one that the user described.
+  claim result.generator.limit == options.limit and result.generator.step == options.step
+
+  targets =
+    options.want.map(((order, percent)) => Target { order: order.abs(), share: percent / 100.0 })
+  Request {
+    generator: Generator { step: options.step, limit: options.limit },
+    wanted: Division { targets, tolerance: options.tolerance / 100.0 },
+    min_vpi: options.min_vpi,
+    max_vpi: options.max_vpi,
+  }
+}
+
 fn run(options: Options) -> u8 {
   measured = read_peaks(options)
-  request = Request { min_vpi: options.min_vpi, max_vpi: options.max_vpi }
-  found = analysis.analyze(measured, request) catch e { fail refusal(e.message) }
+  found = analysis.analyze(measured, request(options)) catch e { fail refusal(e.message) }
   io.write_stdout(report.text(measured, found)) catch e {
     fail Failure { exit_code: lost_output, message: "the report is incomplete: {e}" }
   }

@@ -9,9 +9,12 @@ fn with_tool(scene: fn()) {
   scenarios.run(main, autostart: false, files: [("sweep", sweep), ("carrier", carrier)], scene)
 }
 
-// `arguments` have to give the floor.
-fn run_on(rows: Str, arguments: Str) -> CommandResult {
-  run_command("- {arguments}", input: "volts,order,height\n{rows}")
+fn calibrate(file: Str, options: Str = "", input: Str = "") -> CommandResult {
+  run_command("{file} --floor 3 --limit 5 --step 0.01 {options}".trim(), input: input)
+}
+
+fn run_on(rows: Str, options: Str = "") -> CommandResult {
+  calibrate("-", options, "volts,order,height\n{rows}")
 }
 
 fn refused(message: Str) -> CommandResult {
@@ -29,7 +32,7 @@ test "a full sweep gives one calibration" with scenarios {
     """
 
   with_tool(() => {
-    expect run_command("sweep --floor 3") == CommandResult { stdout: expected }
+    expect calibrate("sweep") == CommandResult { stdout: expected }
   })
 }
 
@@ -46,16 +49,15 @@ test "the carrier alone leaves rivals, which are all shown" with scenarios {
     """
 
   with_tool(() => {
-    expect run_command("carrier --floor 3 --min-vpi 1.2") == CommandResult { stdout: expected }
-    expect run_command("carrier --floor 3").stdout.contains("\n10 calibrations fit")
+    expect calibrate("carrier", "--min-vpi 1.2") == CommandResult { stdout: expected }
+    expect calibrate("carrier").stdout.contains("\n10 calibrations fit")
   })
 }
 
 test "the number written for a peak under the floor changes nothing" with scenarios {
   with_tool(() => {
-    reports = ["-5", "0", "2.999", "3"].map(height => {
-      run_on("0,0,1000\n2.6,0,{height}\n", "--floor 3").stdout
-    })
+    reports =
+      ["-5", "0", "2.999", "3"].map(height => { run_on("0,0,1000\n2.6,0,{height}\n").stdout })
 
     expect reports[0] == reports[1] and reports[1] == reports[2] and reports[2] != reports[3]
   })
@@ -63,28 +65,60 @@ test "the number written for a peak under the floor changes nothing" with scenar
 
 test "peaks that no modulator would give are flagged" with scenarios {
   with_tool(() => {
-    result = run_on("0,0,100\n0,1,100\n1,0,500\n1,1,20\n1,-1,300\n", "--floor 3")
+    result = run_on("0,0,100\n0,1,100\n1,0,500\n1,1,20\n1,-1,300\n")
     expect result.exit_code == 1 and result.stdout.contains("Warning: no calibration fits")
   })
 }
 
 test "a range that reaches the end of the search is flagged" with scenarios {
   with_tool(() => {
-    expect run_command("sweep --floor 3 --min-vpi 3.4").stdout.contains("lower --min-vpi")
-    expect run_command("sweep --floor 3 --max-vpi 3.41").stdout.contains("raise --max-vpi")
+    expect calibrate("sweep", "--min-vpi 3.4").stdout.contains("lower --min-vpi")
+    expect calibrate("sweep", "--max-vpi 3.41").stdout.contains("raise --max-vpi")
   })
 }
 
 test "bad input is refused" with scenarios {
   with_tool(() => {
-    expect run_command("x --floor 3") == refused(`"x": no such file or folder`)
-    expect run_on("1,0,tall\n", "--floor 3") == refused("height: must be a number, on line 2")
-    expect run_on("", "--floor 3") == refused("there are no peaks")
-    expect run_command("sweep --floor 0")
+    expect calibrate("x") == refused(`"x": no such file or folder`)
+    expect run_on("1,0,tall\n") == refused("height: must be a number, on line 2")
+    expect run_on("") == refused("there are no peaks")
+    expect run_command("sweep --floor 0 --limit 5 --step 0.01")
       == refused("--floor: has to be from 1e-30 to 1e30 (see --help)")
-    expect run_command("sweep --floor 3 --min-vpi 5 --max-vpi 4")
-      == refused(analysis.BadRange.empty.message)
-    expect run_command("sweep --floor 3 --min-vpi 0.0001")
-      == refused(analysis.BadRange.too_deep.message)
+    expect calibrate("sweep", "--min-vpi 5 --max-vpi 4") == refused(analysis.BadRange.empty.message)
+    expect calibrate("sweep", "--min-vpi 0.0001") == refused(analysis.BadRange.too_deep.message)
+  })
+}
+
+test "the voltage for a wanted division is printed with the shares that it gives" with scenarios {
+  expected = """
+    For the wanted division of light:
+      #   drive  order  wanted  expected           range  division
+      1  1.56 V      0   30.0%     29.8%  29.4% to 30.2%       met
+      1  1.56 V      1   30.0%     30.1%  30.0% to 30.2%       met
+    Set 1.56 V.
+
+    """
+
+  with_tool(() => {
+    expect calibrate("sweep", "--want 0=30 --want -1=30").stdout.ends_with(expected)
+  })
+}
+
+test "no voltage is given as settled unless it is" with scenarios {
+  with_tool(() => {
+    expect calibrate("sweep", "--want 1=50").stdout.contains("missed\nNo setting of the generator")
+    expect calibrate("sweep", "--want 0=30 --tolerance 0.3").stdout
+      .contains("uncertain\nTry 1.56 V")
+    expect calibrate("carrier", "--want 0=0").stdout.contains("depends on which calibration")
+    expect calibrate("sweep", "--want 0=0 --scatter 0").stdout.ends_with("so poor a fit.\n")
+  })
+}
+
+test "a voltage is printed in full, and stops at the last step within the limit" with scenarios {
+  with_tool(() => {
+    result = run_command("sweep --floor 3 --limit 2 --step 0.123456789 --want 0=0")
+    expect result.stdout.contains("  1  1.975308624 V  ")
+    expect run_command("sweep --floor 3 --limit 2 --step 3").exit_code == 2
+    expect run_command("sweep --floor 3 --limit 2 --step 0").exit_code == 2
   })
 }

@@ -6,7 +6,7 @@ import ./bessel { Order, max_order }
 pub type Magnitude = F64 where 1e-30 <= it <= 1e30, "has to be from 1e-30 to 1e30"
 pub type Height = F64 where -1e30 <= it <= 1e30, "has to be from -1e30 to 1e30"
 type Drive = F64 where it == 0.0 or 1e-30 <= it <= 1e30, "has to be 0, or from 1e-30 to 1e30"
-type SignedOrder = Int where -max_order <= it <= max_order, "has to be from -10000 to 10000"
+pub type SignedOrder = Int where -max_order <= it <= max_order, "has to be from -10000 to 10000"
 
 pub data Noise {
   floor: Magnitude,

@@ -2,7 +2,9 @@
 import unicode
 import ./analysis { Analysis }
 import ./calibration { Calibration, invert }
+import ./drive { Recommendation }
 import ./figures { significant }
+import ./generator { Volts }
 import ./peaks { Measurements }
 
 // Lines up the rows under their headings, indented.
@@ -64,9 +66,49 @@ fn calibrations(analysis: Analysis) -> Text {
   text
 }
 
+// Every digit is printed, since a rounded voltage could fall between the steps.
+fn exact(volts: Volts) -> Text { "{volts.text().without_trailing_zeros()} V" }
+
+fn percent(share: F64) -> Text { "{significant(share * 100.0, 3)}%" }
+
+fn drive_rows(index: Int, advice: Recommendation) -> List<List<Text>> {
+  advice.outcomes.map(outcome => [
+    "{index + 1}",
+    exact(advice.volts),
+    "{outcome.target.order}",
+    percent(outcome.target.share),
+    percent(outcome.share),
+    "{percent(outcome.span.low)} to {percent(outcome.span.high)}",
+    if not advice.is_reached { "missed" } else if advice.is_certain { "met" } else { "uncertain" },
+  ])
+}
+
+fn drive_verdict(analysis: Analysis) -> Text {
+  drives = analysis.drives
+  if drives.all(advice => not advice.is_reached) {
+    "No setting of the generator comes within --tolerance of that. The closest is shown."
+  } else if analysis.is_poor_fit {
+    "Don't set a voltage from so poor a fit."
+  } else if drives.any(advice => advice.volts != drives[0].volts or not advice.is_reached) {
+    "The voltage depends on which calibration is right, so settle that first."
+  } else if drives.all(advice => advice.is_certain) {
+    "Set {exact(drives[0].volts)}."
+  } else {
+    "Try {exact(drives[0].volts)}, and measure there: the calibration's range could miss --tolerance."
+  }
+}
+
+fn drive_settings(analysis: Analysis) -> Text {
+  var rows = List<List<Text>>()
+  for index, advice in analysis.drives { rows.append(drive_rows(index, advice)) }
+  settings = columns(["#", "drive", "order", "wanted", "expected", "range", "division"], rows)
+  "For the wanted division of light:\n{settings}{drive_verdict(analysis)}\n"
+}
+
 pub fn text(measured: Measurements, analysis: Analysis) -> Text {
   var sections: List<Text> = [summary(measured, analysis)]
   if analysis.is_poor_fit { sections.push(poor_fit_warning) }
   sections.push(calibrations(analysis))
+  if not analysis.drives.is_empty() { sections.push(drive_settings(analysis)) }
   sections.join("\n")
 }

@@ -14,12 +14,14 @@ volts,order,height
 2,-2,124.492
 END
 
-"$PROGRAM" peaks.csv --floor 1 > report
+options='--floor 1 --limit 5 --step 0.005 --want 0=0'
+"$PROGRAM" peaks.csv $options > report
 grep -q 'One calibration survives' report
 grep -q '^  1  *3\.142 ' report
+grep -qx 'Set 2.405 V.' report  # J_0's first zero is 2.4048.
 
-"$PROGRAM" - --floor 1 < peaks.csv | diff report -
+"$PROGRAM" - $options < peaks.csv | diff report -
 
 code=0
-"$PROGRAM" peaks.csv --floor 1 > /dev/full 2> errors || code=$?
+"$PROGRAM" peaks.csv $options > /dev/full 2> errors || code=$?
 test "$code" = 3
