@@ -96,3 +96,33 @@ pub fn best(measured: Measurements, shares: [Range]) -> Fit {
 
   Fit { total, misfit: with_total(measured, shares, total) }
 }
+
+// The totals that keep the misfit within `threshold`, or just the best one if none does.
+pub fn totals_within(measured: Measurements, shares: [Range], threshold: F64) -> Range {
+  require shares.size == measured.peaks.size
+
+  middle = best(measured, shares).total
+  var beyond = middle * 2.0
+  while beyond > 0.0 and with_total(measured, shares, beyond) <= threshold { beyond *= 2.0 }
+  Range {
+    low: last_within(measured, shares, threshold, middle, 0.0),
+    high: last_within(measured, shares, threshold, middle, beyond),
+  }
+}
+
+// The last total, on the way from `start` to `end`, whose misfit is within `threshold`.
+fn last_within(
+  measured: Measurements,
+  shares: [Range],
+  threshold: F64,
+  start: F64,
+  end: F64,
+) -> F64 {
+  var inside = start, outside = end
+  for _ in 0..50 {
+    total = (inside + outside) / 2.0
+    if with_total(measured, shares, total) <= threshold { inside = total } else { outside = total }
+  }
+
+  inside
+}

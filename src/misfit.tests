@@ -45,3 +45,9 @@ test "no total beats the best one, and no share in a range beats the range" (tri
 
   expect best(measured, widened).misfit <= found.misfit + 1e-9
 }
+
+test "one peak pins the total to three standard deviations" {
+  totals = totals_within(measure([50.0]), [Range.at(0.5)], 9.0)
+  expect totals.low.is_near(88.0, 1e-9) and totals.high.is_near(112.0, 1e-9)
+  expect totals_within(measure([50.0]), [Range.at(0.0)], 1e6) == Range.at(0.0)
+}

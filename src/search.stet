@@ -42,6 +42,11 @@ pub fn trial(measured: Measurements, strength: F64) -> Trial {
   trial_of(measured, strength, amplitudes(measured, strength))
 }
 
+// The totals that fit within `threshold` at this strength.
+pub fn totals_within(measured: Measurements, strength: F64, threshold: F64) -> Range {
+  misfit.totals_within(measured, squared(amplitudes(measured, strength)), threshold)
+}
+
 // The strength and the total use up two of the peaks that were seen.
 pub fn degrees_of_freedom(measured: Measurements) -> F64 { F64(max(measured.seen_count() - 2, 1)) }
 

@@ -1,0 +1,129 @@
+// Chooses the one further peak whose height would best tell rival calibrations apart.
+import arrays
+import ./bessel { Bessel, Order, Range }
+import ./calibration { Calibration, Findings }
+import ./generator { Generator, Volts }
+import ./peaks { Measurements, Noise }
+import ./search
+
+// A forecast allows this many standard deviations of noise on each side. So a reading in the middle
+// of one raises the chi-square of a rival that's clear of it by about 16 or more.
+const allowed_deviations = 2.0
+
+// Every step is tried up to this one. After it, each setting is higher by this part of itself.
+const fineness = 200
+
+// What the new peak would read if one calibration were right, with its range and the noise allowed
+// for. All heights under the floor look alike, so they count as the floor.
+pub data Forecast { expected: F64, heights: Range }
+
+pub data Proposal {
+  volts: Volts,
+  order: Order,
+  forecasts: List<Forecast>,  // One for each rival.
+  pairs_apart: Int,           // How many pairs of forecasts don't overlap.
+}
+
+// Five strengths across a calibration's range, and the totals that fit at each.
+data Outline { best_total: F64, strengths: [F64; 5], totals: [Range; 5] }
+
+fn outline(measured: Measurements, rival: Calibration, threshold: F64) -> Outline {
+  (low, best, high) = (rival.strengths.low, rival.best.strength, rival.strengths.high)
+  strengths = [low, (low + best) / 2.0, best, (best + high) / 2.0, high]
+  totals = arrays.map(strengths, strength => search.totals_within(measured, strength, threshold))
+  Outline { best_total: rival.best.total, strengths, totals }
+}
+
+// `amplitudes` are the new peak's, at each of the outline's strengths.
+fn Outline.forecast(self, volts: F64, amplitudes: [F64], noise: Noise) -> Forecast {
+  expected = @best_total * amplitudes[2] * amplitudes[2]
+  var heights = Range.at(expected)
+  for i in 0..4 {
+    depth_apart = (@strengths[i + 1] - @strengths[i]) * volts
+    shares = bessel.share_between(amplitudes[i], amplitudes[i + 1], depth_apart)
+    totals = @totals[i].union(@totals[i + 1])
+    heights = heights.union(Range { low: totals.low * shares.low, high: totals.high * shares.high })
+  }
+
+  (low, high) = (max(heights.low, noise.floor), max(heights.high, noise.floor))
+  Forecast {
+    expected: max(expected, noise.floor),
+    heights: Range {
+      low: low - allowed_deviations * noise.deviation(low),
+      high: high + allowed_deviations * noise.deviation(high),
+    },
+  }
+}
+
+fn forecast_all(outlines: [Outline], volts: F64, order: Order, noise: Noise) -> List<Forecast> {
+  var depths = List<F64>()
+  for rival in outlines {
+    for strength in rival.strengths { depths.push(strength * volts) }
+  }
+
+  amplitudes = Bessel.jn(List.filled(depths.size, order), depths)
+  List.filled_by(
+    outlines.size,
+    i => outlines[i].forecast(volts, amplitudes[5 * i..5 * i + 5], noise),
+  )
+}
+
+// The distance between two forecasts, over how far they reach toward each other. It's above 1 if
+// they don't overlap.
+fn clearance(lower: Forecast, upper: Forecast) -> F64 {
+  if upper.expected == lower.expected { return 0.0 }
+  reach = (lower.heights.high - lower.expected) + (upper.expected - upper.heights.low)
+  (upper.expected - lower.expected) / reach
+}
+
+data Merit { pairs_apart: Int, least_clearance: F64 }
+
+fn merit(forecasts: [Forecast]) -> Merit {
+  rising = forecasts.sorted_by(forecast => forecast.expected)
+  lows = forecasts.map(forecast => forecast.heights.low).sorted_by(low => low)
+  pairs_apart =
+    forecasts.sum(lower => lows.size - lows.partition_point(low => low <= lower.heights.high))
+  var least_clearance = F64.infinity()
+  for i in 1..rising.size {
+    least_clearance = min(least_clearance, clearance(rising[i - 1], rising[i]))
+  }
+
+  Merit { pairs_apart, least_clearance }
+}
+
+fn Merit.beats(self, other: Merit) -> Bool {
+  if @pairs_apart != other.pairs_apart { return @pairs_apart > other.pairs_apart }
+  @least_clearance > other.least_clearance
+}
+
+// The peaks nearest the carrier, and any others that the instrument is known to reach.
+fn orders_to_try(measured: Measurements) -> List<Order> {
+  var orders = Set<Order>.of([0, 1, 2])
+  for peak in measured.peaks { orders.add(peak.order) }
+  orders.keys()
+}
+
+// Prefers the peak that parts the most pairs of rivals, and then the one whose closest neighbors
+// are furthest apart.
+pub fn propose(measured: Measurements, findings: Findings, generator: Generator) -> Proposal {
+  claim generator.allows(result.volts)
+
+  outlines = findings.rivals.map(rival => outline(measured, rival, findings.threshold))
+  orders = orders_to_try(measured)
+  last_step = generator.last_step()
+  var best = Proposal { volts: 0, order: 0, forecasts: [], pairs_apart: 0 }
+  var best_merit: Merit? = none, steps = 0
+  loop {
+    volts = generator.volts_at(steps)
+    for order in orders {
+      forecasts = forecast_all(outlines, F64(volts), order, measured.noise)
+      scored = merit(forecasts)
+      if best_merit is some(earlier) and not scored.beats(earlier) { continue }
+      best = Proposal { volts, order, forecasts, pairs_apart: scored.pairs_apart }
+      best_merit = scored
+    }
+
+    if steps == last_step { return best }
+    steps += min(steps / fineness + 1, last_step - steps)
+  }
+}
