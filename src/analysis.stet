@@ -5,6 +5,7 @@ import ./drive { Division, Recommendation }
 import ./generator { Generator }
 import ./peaks { Magnitude, Measurements }
 import ./search
+import ./separation { Proposal }
 
 pub data Request {
   generator: Generator,
@@ -17,6 +18,7 @@ pub data Analysis {
   searched: Range,
   rivals: List<Calibration>,
   is_poor_fit: Bool,
+  proposal: Proposal?,
   drives: List<Recommendation>,  // One for each rival, or none if no division is wanted.
 }
 
@@ -40,8 +42,22 @@ pub fn analyze(measured: Measurements, request: Request) -> Analysis {
     every advice in result.drives { request.generator.allows(advice.volts) }
   }
 
+  claim if succeeds and result.proposal is some(next) { request.generator.allows(next.volts) }
+
+  // There's a measurement to make whenever there are rivals, and a voltage for each of them
+  // whenever a division is wanted.
+  claim if succeeds { (result.proposal is not none) == (result.rivals.size > 1) }
+  claim if succeeds and request.wanted.targets.size > 0 { result.drives.size == result.rivals.size }
+
   searched = strengths_to_search(request, measured.top_volts)
-  rivals = calibration.find(measured, searched).rivals
+  findings = calibration.find(measured, searched)
+  rivals = findings.rivals
+  proposal: Proposal? = if rivals.size > 1 {
+    separation.propose(measured, findings, request.generator)
+  } else {
+    none
+  }
+
   is_poor_fit = calibration.is_poor_fit(rivals[0].best.misfit, search.degrees_of_freedom(measured))
   var drives = List<Recommendation>()
   if not request.wanted.targets.is_empty() {
@@ -50,5 +66,5 @@ pub fn analyze(measured: Measurements, request: Request) -> Analysis {
     }
   }
 
-  Analysis { searched, rivals, is_poor_fit, drives }
+  Analysis { searched, rivals, is_poor_fit, proposal, drives }
 }

@@ -46,6 +46,13 @@ test "the carrier alone leaves rivals, which are all shown" with scenarios {
       2    2.426  2.401 to 2.450   1.295         981.6        0.00
       3    1.406  1.396 to 1.417   2.234         981.6        0.00
 
+    To tell them apart, measure order 2 at 1.41 V, add it to the file and run again:
+      #  expected height           range
+      1            33.14  27.78 to 38.79
+      2            95.83  85.58 to 106.7
+      3            231.1  208.3 to 255.0
+    No two of these ranges overlap.
+
     """
 
   with_tool(() => {
@@ -120,5 +127,22 @@ test "a voltage is printed in full, and stops at the last step within the limit"
     expect result.stdout.contains("  1  1.975308624 V  ")
     expect run_command("sweep --floor 3 --limit 2 --step 3").exit_code == 2
     expect run_command("sweep --floor 3 --limit 2 --step 0").exit_code == 2
+  })
+}
+
+test "the proposed measurement settles the calibration" with scenarios {
+  with_tool(() => {
+    result = calibrate("-", "--min-vpi 1.2 --want 0=0", "{carrier}1.41,2,34.0\n")
+    expect result.stdout.contains("One calibration survives:")
+    expect result.stdout.ends_with("Set 2.6 V.\n")
+  })
+}
+
+test "a measurement that may not settle it says so" with scenarios {
+  with_tool(() => {
+    many = calibrate("carrier").stdout
+    expect many.contains("under the floor     up to 5.004\nThis separates 43 of the 45 pairs")
+    weak = run_command("carrier --floor 3 --limit 0.001 --step 0.001 --min-vpi 1.2").stdout
+    expect weak.contains("No single peak was found")
   })
 }

@@ -6,6 +6,7 @@ import ./drive { Recommendation }
 import ./figures { significant }
 import ./generator { Volts }
 import ./peaks { Measurements }
+import ./separation { Forecast, Proposal }
 
 // Lines up the rows under their headings, indented.
 fn columns(headings: List<Text>, rows: List<List<Text>>) -> Text {
@@ -69,6 +70,45 @@ fn calibrations(analysis: Analysis) -> Text {
 // Every digit is printed, since a rounded voltage could fall between the steps.
 fn exact(volts: Volts) -> Text { "{volts.text().without_trailing_zeros()} V" }
 
+fn forecast_row(index: Int, forecast: Forecast, floor: F64) -> List<Text> {
+  (low, high) = (forecast.heights.low, forecast.heights.high)
+  digits = figures.needed(high, high - low)
+  range = if low < floor { "up" } else { significant(low, digits) }
+  [
+    "{index + 1}",
+    if forecast.expected <= floor {
+      "under the floor"
+    } else {
+      significant(forecast.expected, digits)
+    },
+    "{range} to {significant(high, digits)}",
+  ]
+}
+
+fn next_measurement(proposal: Proposal, floor: F64) -> Text {
+  count = proposal.forecasts.size
+  pairs = count * (count - 1) / 2
+  peak = if proposal.order == 0 { "the carrier (order 0)" } else { "order {proposal.order}" }
+  heights = columns(
+    ["#", "expected height", "range"],
+    List.filled_by(count, index => forecast_row(index, proposal.forecasts[index], floor)),
+  )
+
+  verdict = if proposal.pairs_apart == pairs {
+    "No two of these ranges overlap."
+  } else if proposal.pairs_apart == 0 {
+    "No single peak was found that's sure to separate any of them. This one comes closest."
+  } else {
+    "This separates {proposal.pairs_apart} of the {pairs} pairs, so it may take another round."
+  }
+
+  """
+    To tell them apart, measure {peak} at {exact(proposal.volts)}, add it to the file and run again:
+    {heights}{verdict}
+
+    """
+}
+
 fn percent(share: F64) -> Text { "{significant(share * 100.0, 3)}%" }
 
 fn drive_rows(index: Int, advice: Recommendation) -> List<List<Text>> {
@@ -109,6 +149,7 @@ pub fn text(measured: Measurements, analysis: Analysis) -> Text {
   var sections: List<Text> = [summary(measured, analysis)]
   if analysis.is_poor_fit { sections.push(poor_fit_warning) }
   sections.push(calibrations(analysis))
+  if analysis.proposal is some(next) { sections.push(next_measurement(next, measured.noise.floor)) }
   if not analysis.drives.is_empty() { sections.push(drive_settings(analysis)) }
   sections.join("\n")
 }
