@@ -4,10 +4,6 @@ import ./bessel { Range }
 import ./peaks { Measurements }
 import ./search { Trial }
 
-// Dips with a lower ridge than this between them are one valley, so that rounding doesn't turn a
-// flat stretch into hundreds of rivals.
-const least_ridge = 0.01
-
 // Enough to narrow any interval to a trillionth.
 const halvings = 40
 
@@ -20,13 +16,17 @@ pub fn invert(strength_or_vpi: F64) -> F64 { pi / strength_or_vpi }
 // `left` and `right` are the tops of its sides.
 data Valley { left: Trial, bottom: Trial, right: Trial }
 
+// Dips with no real ridge between them are one valley, so that rounding doesn't turn a flat stretch
+// into hundreds of rivals.
+fn is_ridge(top: F64, foot: F64) -> Bool { top - foot >= 0.01 + 1e-6 * foot }
+
 // Splits a profile into valleys, each as the positions of its left side, bottom and right side.
 fn split_at_ridges(misfits: [F64]) -> List<(Int, Int, Int)> {
   require not misfits.is_empty()
 
   var found = List<(Int, Int, Int)>(), left = 0, bottom = 0, ridge = 0
   for at, misfit in misfits {
-    if misfits[ridge] - max(misfits[bottom], misfit) >= least_ridge {
+    if is_ridge(misfits[ridge], max(misfits[bottom], misfit)) {
       found.push((left, bottom, ridge))
       left = ridge
       bottom = at

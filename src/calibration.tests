@@ -58,6 +58,17 @@ test "one peak fits any strength, and is one wide calibration" {
   expect rivals.map(rival => rival.strengths) == [weak]
 }
 
+test "rounding makes no rivals, though the stated noise is smaller than it" {
+  noise = Noise { floor: 3.0, background: 1.0, scatter: 0.0 }
+  weak = Range { low: 0.01, high: 2.0 }
+  measured = Bench { strength: 0.6, total: 1e30, noise }.measure([1.0], [1])
+  expect find(measured, weak).rivals.size == 1
+
+  // No light can be in a sideband at 0 V, so this adds a huge misfit at every strength.
+  impossible = peaks.Peak { volts: 0.0, order: 1, reading: :seen(1e20) }
+  expect find(Measurements(measured.peaks + [impossible], noise), weak).rivals.size == 1
+}
+
 // The misfit from its definition, with the total found by a ternary search.
 fn plain_misfit(measured: Measurements, strength: F64) -> F64 {
   amplitudes = Bessel.jn(

@@ -5,7 +5,9 @@ pub fn significant(value: F64, figures: Int) -> Text {
 
   if value == 0.0 { return "0" }
   (digits, last_place) = value.decimal_digits() else panic("only finite numbers are printed")
-  exponent = "{digits.abs()}".size - 1 + last_place
+  var exponent = "{digits.abs()}".size - 1 + last_place
+  mantissa = F64.from_decimal(digits.abs(), last_place - exponent)
+  if mantissa.to_fixed(figures - 1).starts_with("10") { exponent += 1 }  // It rounds up to ten.
   if -4 <= exponent < 7 { return value.to_fixed(max(figures - 1 - exponent, 0)) }
   "{F64.from_decimal(digits, last_place - exponent).to_fixed(figures - 1)}e{exponent}"
 }
@@ -16,6 +18,8 @@ pub fn needed(value: F64, uncertainty: F64) -> Int {
 }
 
 test significant {
+  999.99999, 4  => "1000"
+  9.9999e-9, 3  => "1.00e-8"
   0.0, 4        => "0"
   4.18879, 4    => "4.189"
   1000.0, 4     => "1000"

@@ -84,6 +84,12 @@ test "a range that reaches the end of the search is flagged" with scenarios {
   })
 }
 
+test "peaks that hardly limit Vpi are flagged" with scenarios {
+  with_tool(() => {
+    expect run_on("1,1,50\n").stdout.contains("so its Vpi means little")
+  })
+}
+
 test "bad input is refused" with scenarios {
   with_tool(() => {
     expect calibrate("x") == refused(`"x": no such file or folder`)
@@ -113,7 +119,8 @@ test "the voltage for a wanted division is printed with the shares that it gives
 
 test "no voltage is given as settled unless it is" with scenarios {
   with_tool(() => {
-    expect calibrate("sweep", "--want 1=50").stdout.contains("missed\nNo setting of the generator")
+    expect calibrate("sweep", "--want 1=50").stdout
+      .contains("missed\nBy the fitted Vpi, no setting")
     expect calibrate("sweep", "--want 0=30 --tolerance 0.3").stdout
       .contains("uncertain\nTry 1.56 V")
     expect calibrate("carrier", "--want 0=0").stdout.contains("depends on which calibration")

@@ -14,9 +14,13 @@ pub data Noise {
   scatter: F64,     // A further standard deviation, as a fraction of the height.
 }
 
+// No height is trusted beyond this fraction of itself, or the fit's own rounding would look like
+// thousands of rival calibrations.
+const least_scatter = 1e-9
+
 pub fn Noise.deviation(self, height: F64) -> F64 {
   relative = @scatter * height
-  (@background * @background + relative * relative).sqrt()
+  max((@background * @background + relative * relative).sqrt(), least_scatter * height)
 }
 
 // A peak under the floor keeps no height, so the fit can't come to depend on one.

@@ -56,6 +56,10 @@ fn calibrations(analysis: Analysis) -> Text {
     List.filled_by(rivals.size, index => calibration_row(index, rivals[index])),
   )
 
+  if rivals.any(rival => rival.strengths.high > 2.0 * rival.strengths.low) {
+    text += "A range spans over a factor of 2, so its Vpi means little. Measure more orders or voltages.\n"
+  }
+
   if rivals.any(rival => rival.strengths.high == analysis.searched.high) {
     text += "A range is cut off at the lowest Vpi that was tried. To look further, lower --min-vpi.\n"
   }
@@ -126,7 +130,7 @@ fn drive_rows(index: Int, advice: Recommendation) -> List<List<Text>> {
 fn drive_verdict(analysis: Analysis) -> Text {
   drives = analysis.drives
   if drives.all(advice => not advice.is_reached) {
-    "No setting of the generator comes within --tolerance of that. The closest is shown."
+    "By the fitted Vpi, no setting comes within --tolerance of that. The closest is shown."
   } else if analysis.is_poor_fit {
     "Don't set a voltage from so poor a fit."
   } else if drives.any(advice => advice.volts != drives[0].volts or not advice.is_reached) {
