@@ -4,7 +4,6 @@ import ./calibration { Calibration, invert }
 import ./drive { Division, Recommendation }
 import ./generator { Generator }
 import ./peaks { Magnitude, Measurements }
-import ./search
 import ./separation { Proposal }
 
 pub data Request {
@@ -58,7 +57,7 @@ pub fn analyze(measured: Measurements, request: Request) -> Analysis {
     none
   }
 
-  is_poor_fit = calibration.is_poor_fit(rivals[0].best.misfit, search.degrees_of_freedom(measured))
+  is_poor_fit = calibration.is_poor_fit(measured, rivals[0].best.misfit)
   var drives = List<Recommendation>()
   if not request.wanted.targets.is_empty() {
     for rival in rivals {

@@ -127,7 +127,16 @@ pub fn find(measured: Measurements, searched: Range) -> Findings {
 
 // Whether noise would give so large a misfit less than one time in a thousand, by Wilson and
 // Hilferty's approximation to the chi-square distribution.
-pub fn is_poor_fit(misfit: F64, degrees_of_freedom: F64) -> Bool {
+fn is_improbable(misfit: F64, degrees_of_freedom: F64) -> Bool {
   variance = 2.0 / (9.0 * degrees_of_freedom)
   misfit > degrees_of_freedom * (1.0 - variance + 3.09 * variance.sqrt()).powi(3)
+}
+
+pub fn is_poor_fit(measured: Measurements, misfit: F64) -> Bool {
+  // Faint peaks are only seen when noise lifts them over the floor, which adds up to 0.3 to the
+  // expected misfit for each one that isn't seen.
+  limits = F64(measured.peaks.size - measured.seen_count())
+
+  // Thousands of peaks would expose the slightest error in the stated noise, so it may be 10% low.
+  is_improbable(misfit / (1.1 * 1.1), search.degrees_of_freedom(measured) + 0.3 * limits)
 }

@@ -138,9 +138,17 @@ test "the true strength survives nearly every noisy sweep" {
 }
 
 // The tables give 29.59 for ten degrees of freedom, and 149.45 for a hundred.
-test is_poor_fit {
+test is_improbable {
   29.0, 10.0   => false
   30.0, 10.0   => true
   149.0, 100.0 => false
   150.0, 100.0 => true
+}
+
+test "many faint peaks don't make the true strength a poor fit, and a wrong one still is" {
+  noise = Noise { floor: 1.5, background: 1.0, scatter: 0.02 }
+  voltages = List.filled_by(100, i => F64(i) / 50.0)
+  measured = Bench { strength: 0.9, noise, seed: 1 }.measure(voltages, List.filled_by(20, n => n))
+  expect not is_poor_fit(measured, search.trial(measured, 0.9).misfit)
+  expect is_poor_fit(measured, search.trial(measured, 0.95).misfit)
 }
