@@ -16,3 +16,22 @@
    changes nothing, and it counts only against calibrations that predict a taller peak.
 4. Every calibration that was found to fit comparably well is shown to me.
 5. If my peaks don't fit the model, or my division of light can't be had, I'm told so.
+
+## Other rules
+- A height equal to the floor counts as seen. A blank height is refused: write 0 for an unseen peak.
+- A height's standard deviation is `--noise` and `--scatter` added in quadrature, and at least a
+  billionth of the height. Voltages are taken as exact.
+- A file is refused if every peak is under the floor, or if every voltage is 0.
+- Each dip in the chi-square is a calibration of its own, unless the ridge beside it is under 0.01.
+  They're listed best first, and in a tie the higher Vpi comes first.
+- A fit is poor if noise 10% above the stated one would give its chi-square less than once in 1,000.
+- The drive voltage is at the lowest dip in the error that's within `--tolerance`, or else the
+  closest of all. With several `--want`s, the error is the largest of theirs.
+- The report says "Set" only if the fit isn't poor, and one voltage meets the division over the whole
+  range of every calibration.
+- The separating measurement is of order 0, 1, 2 or one in the file, and may be at 0 V. Past 200
+  steps, the voltages that are tried for it are 0.5% apart.
+- `--limit` and `--step` have at most 9 decimal places, and steps are counted from 0 V. Measured
+  voltages may be above the limit or between steps.
+- To keep the arithmetic finite, orders go up to 10,000, depths are searched up to 10,000 rad, and
+  heights and measured voltages go up to 1e30. The floor, and a voltage that isn't 0, are at least 1e-30.
