@@ -1,5 +1,4 @@
 // Chooses the one further peak whose height would best tell rival calibrations apart.
-import arrays
 import ./bessel { Bessel, Order, Range }
 import ./calibration { Calibration, Findings }
 import ./generator { Generator, Volts }
@@ -25,12 +24,12 @@ pub data Proposal {
 }
 
 // Five strengths across a calibration's range, and the totals that fit at each.
-data Outline { best_total: F64, strengths: [F64; 5], totals: [Range; 5] }
+data Outline { best_total: F64, strengths: [F64; 5], totals: List<Range> }
 
 fn outline(measured: Measurements, rival: Calibration, threshold: F64) -> Outline {
   (low, best, high) = (rival.strengths.low, rival.best.strength, rival.strengths.high)
   strengths = [low, (low + best) / 2.0, best, (best + high) / 2.0, high]
-  totals = arrays.map(strengths, strength => search.totals_within(measured, strength, threshold))
+  totals = strengths.map(strength => search.totals_within(measured, strength, threshold))
   Outline { best_total: rival.best.total, strengths, totals }
 }
 
