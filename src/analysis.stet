@@ -1,7 +1,7 @@
 // Everything that the command works out, before it's put into words.
 import ./bessel { Range, max_depth }
 import ./calibration { Calibration, invert }
-import ./drive { Division, Recommendation }
+import ./drive { Division, Recommendation, Verdict }
 import ./generator { Generator }
 import ./peaks { Magnitude, Measurements }
 import ./separation { Proposal }
@@ -19,6 +19,7 @@ pub data Analysis {
   is_poor_fit: Bool,
   proposal: Proposal?,
   drives: List<Recommendation>,  // One for each rival, or none if no division is wanted.
+  verdict: Verdict?,             // None if no division is wanted.
 }
 
 pub table BadRange | message: Str {
@@ -48,6 +49,31 @@ pub fn analyze(measured: Measurements, request: Request) -> Analysis {
   claim if succeeds { (result.proposal is not none) == (result.rivals.size > 1) }
   claim if succeeds and request.wanted.targets.size > 0 { result.drives.size == result.rivals.size }
 
+  claim if succeeds and request.wanted.targets.size > 0 {
+    every i, rival in result.rivals { result.drives[i].is_for(rival, request.wanted) }
+  }
+
+  // A voltage is never settled on a poor fit, or if some rival's range could miss the division.
+  claim if succeeds and result.verdict is some(:settled(volts)) {
+    request.generator.allows(volts)
+      and not result.is_poor_fit
+      and result.drives.size == result.rivals.size
+      and every advice in result.drives {
+        advice.volts == volts and request.wanted.is_met_throughout(advice)
+      }
+  }
+
+  claim if succeeds and result.verdict is some(:tentative(volts)) {
+    request.generator.allows(volts) and not result.is_poor_fit
+  }
+
+  // A division is called out of reach just if no rival's voltage gives it.
+  claim if succeeds and request.wanted.targets.size > 0 {
+    result.verdict is some(verdict)
+      and (verdict is :out_of_reach)
+        == every advice in result.drives { not request.wanted.is_met(advice) }
+  }
+
   searched = strengths_to_search(request, measured.top_volts)
   findings = calibration.find(measured, searched)
   rivals = findings.rivals
@@ -58,12 +84,17 @@ pub fn analyze(measured: Measurements, request: Request) -> Analysis {
   }
 
   is_poor_fit = calibration.is_poor_fit(measured, rivals[0].best.misfit)
-  var drives = List<Recommendation>()
+  var drives = List<Recommendation>(), verdict: Verdict? = none
   if not request.wanted.targets.is_empty() {
-    for rival in rivals {
+    for at, rival in rivals {
+      invariant drives.size == at
+      invariant every i in 0..at { drives[i].is_for(rivals[i], request.wanted) }
+
       drives.push(drive.recommend(rival, request.wanted, request.generator))
     }
+
+    verdict = drive.verdict(drives, is_poor_fit)
   }
 
-  Analysis { searched, rivals, is_poor_fit, proposal, drives }
+  Analysis { searched, rivals, is_poor_fit, proposal, drives, verdict }
 }

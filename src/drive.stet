@@ -91,21 +91,100 @@ fn Division.accepts(self, target: Target, share: F64) -> Bool {
   (share - target.share).abs() <= @tolerance
 }
 
-pub fn recommend(rival: Calibration, division: Division, generator: Generator) -> Recommendation {
-  claim generator.allows(result.volts)
+// Whether the advice gives each wanted peak a share within the tolerance, by the best fit.
+pub spec fn Division.is_met(self, advice: Recommendation) -> Bool {
+  advice.outcomes.size == @targets.size and every i, target in @targets {
+    -@tolerance <= advice.outcomes[i].share - target.share <= @tolerance
+  }
+}
 
-  depth_per_step = rival.best.strength * F64(generator.step)
-  volts = generator.volts_at(best_steps(division, depth_per_step, generator.last_step()))
-  outcomes = division.targets.map(target => Outcome {
+// Whether it does so at both ends of each share's span.
+pub spec fn Division.is_met_throughout(self, advice: Recommendation) -> Bool {
+  advice.outcomes.size == @targets.size and every i, target in @targets {
+    -@tolerance <= advice.outcomes[i].span.low - target.share <= @tolerance
+      and -@tolerance <= advice.outcomes[i].span.high - target.share <= @tolerance
+  }
+}
+
+// Whether the outcome's span was worked out for its own peak, over the rival's whole range, at this
+// voltage.
+spec fn Outcome.spans(self, rival: Calibration, volts: Volts) -> Bool {
+  any bessel.share_over(order, depths) returned span {
+    order == @target.order
+      and identical(span, @span)
+      and identical(depths.low, rival.strengths.low * F64(volts))
+      and identical(depths.high, rival.strengths.high * F64(volts))
+  }
+}
+
+pub spec fn Recommendation.is_for(self, rival: Calibration, division: Division) -> Bool {
+  @outcomes.size == division.targets.size and every i, outcome in @outcomes {
+    identical(outcome.target, division.targets[i]) and outcome.spans(rival, @volts)
+  }
+}
+
+fn predict(rival: Calibration, target: Target, volts: Volts) -> Outcome {
+  claim identical(result.target, target) and result.spans(rival, volts)
+
+  Outcome {
     target,
     share: bessel.shares(target.order, [rival.best.strength * F64(volts)])[0],
     span: bessel.share_over(target.order, rival.strengths.times(F64(volts))),
-  })
+  }
+}
+
+pub fn recommend(rival: Calibration, division: Division, generator: Generator) -> Recommendation {
+  claim generator.allows(result.volts)
+  claim result.is_for(rival, division)
+  claim result.is_reached == division.is_met(result)
+  claim result.is_certain == division.is_met_throughout(result)
+
+  depth_per_step = rival.best.strength * F64(generator.step)
+  volts = generator.volts_at(best_steps(division, depth_per_step, generator.last_step()))
+  var outcomes = List<Outcome>()
+  for at, target in division.targets {
+    invariant outcomes.size == at
+    invariant every i in 0..at { identical(outcomes[i].target, division.targets[i]) }
+    invariant every outcome in outcomes { outcome.spans(rival, volts) }
+
+    outcomes.push(predict(rival, target, volts))
+  }
 
   is_reached = outcomes.all(outcome => division.accepts(outcome.target, outcome.share))
   is_certain = outcomes.all(outcome => {
-    [outcome.span.low, outcome.span.high].all(share => division.accepts(outcome.target, share))
+    division.accepts(outcome.target, outcome.span.low)
+      and division.accepts(outcome.target, outcome.span.high)
   })
 
   Recommendation { volts, outcomes, is_reached, is_certain }
+}
+
+// What to do about the wanted division, given the recommendations for all of the rivals.
+pub type Verdict = out_of_reach | poor_fit | undecided | tentative(Volts) | settled(Volts)
+
+pub fn verdict(drives: [Recommendation], is_poor_fit: Bool) -> Verdict {
+  claim (result is :out_of_reach) == every advice in drives { not advice.is_reached }
+
+  // A voltage is only named if the fit is good and it suits every rival. It's settled just if it
+  // suits all of their ranges too.
+  claim if result is :tentative(volts) | :settled(volts) {
+    not is_poor_fit and every advice in drives { advice.volts == volts and advice.is_reached }
+  }
+
+  claim (result is :settled(_))
+    == (not is_poor_fit and drives.size > 0 and every advice in drives {
+      advice.volts == drives[0].volts and advice.is_reached and advice.is_certain
+    })
+
+  if drives.all(advice => not advice.is_reached) {
+    :out_of_reach
+  } else if is_poor_fit {
+    :poor_fit
+  } else if drives.any(advice => advice.volts != drives[0].volts or not advice.is_reached) {
+    :undecided
+  } else if drives.all(advice => advice.is_certain) {
+    :settled(drives[0].volts)
+  } else {
+    :tentative(drives[0].volts)
+  }
 }

@@ -69,3 +69,26 @@ test "the setting is as good as trying every step" (
     expect missed[advice.volts.units / generator.step.units] < least + 1e-9
   }
 }
+
+fn met(volts: Volts) -> Recommendation {
+  Recommendation { volts, outcomes: [], is_reached: true, is_certain: true }
+}
+
+fn uncertain(volts: Volts) -> Recommendation { Recommendation { ..met(volts), is_certain: false } }
+
+fn unmet(volts: Volts) -> Recommendation {
+  Recommendation { ..uncertain(volts), is_reached: false }
+}
+
+test verdict {
+  [met(2)], false               => :settled(2)
+  [met(2), met(2)], false       => :settled(2)
+  [met(2), uncertain(2)], false => :tentative(2)
+  [uncertain(2), met(2)], false => :tentative(2)
+  [met(2), met(3)], false       => :undecided
+  [met(2), unmet(2)], false     => :undecided
+  [unmet(2), met(2)], false     => :undecided
+  [met(2)], true                => :poor_fit
+  [unmet(2), unmet(3)], false   => :out_of_reach
+  [unmet(2)], true              => :out_of_reach
+}

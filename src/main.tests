@@ -128,6 +128,27 @@ test "no voltage is given as settled unless it is" with scenarios {
   })
 }
 
+test "a voltage that suits two rivals is only settled if it suits both of their ranges"
+    with scenarios {
+  twins = "volts,order,height\n0,0,1000\n2,0,10\n"
+  options = "- --floor 3 --limit 2.02 --step 2.02 --min-vpi 2 --want 0=1"
+  expected = """
+      #   drive  order  wanted  expected            range   division
+      1  2.02 V      0   1.00%    0.770%  0.502% to 1.05%        met
+      2  2.02 V      0   1.00%     1.26%  0.909% to 1.61%  uncertain
+    Try 2.02 V, and measure there: the calibration's range could miss --tolerance.
+
+    """
+
+  with_tool(() => {
+    expect run_command("{options} --tolerance 0.55", input: twins).stdout.ends_with(expected)
+    expect run_command("{options} --tolerance 0.7", input: twins).stdout
+      .ends_with("\nSet 2.02 V.\n")
+    expect run_command("{options} --tolerance 0.245", input: twins).stdout
+      .ends_with("settle that first.\n")
+  })
+}
+
 test "a voltage is printed in full, and stops at the last step within the limit" with scenarios {
   with_tool(() => {
     result = run_command("sweep --floor 3 --limit 2 --step 0.123456789 --want 0=0")

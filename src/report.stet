@@ -2,7 +2,7 @@
 import unicode
 import ./analysis { Analysis }
 import ./calibration { Calibration, invert }
-import ./drive { Recommendation }
+import ./drive { Recommendation, Verdict }
 import ./figures { significant }
 import ./generator { Volts }
 import ./peaks { Measurements }
@@ -127,26 +127,23 @@ fn drive_rows(index: Int, advice: Recommendation) -> List<List<Text>> {
   ])
 }
 
-fn drive_verdict(analysis: Analysis) -> Text {
-  drives = analysis.drives
-  if drives.all(advice => not advice.is_reached) {
-    "By the fitted Vpi, no setting comes within --tolerance of that. The closest is shown."
-  } else if analysis.is_poor_fit {
-    "Don't set a voltage from so poor a fit."
-  } else if drives.any(advice => advice.volts != drives[0].volts or not advice.is_reached) {
-    "The voltage depends on which calibration is right, so settle that first."
-  } else if drives.all(advice => advice.is_certain) {
-    "Set {exact(drives[0].volts)}."
-  } else {
-    "Try {exact(drives[0].volts)}, and measure there: the calibration's range could miss --tolerance."
+fn drive_verdict(verdict: Verdict) -> Text {
+  match verdict {
+    :out_of_reach =>
+      "By the fitted Vpi, no setting comes within --tolerance of that. The closest is shown."
+    :poor_fit => "Don't set a voltage from so poor a fit."
+    :undecided => "The voltage depends on which calibration is right, so settle that first."
+    :tentative(volts) =>
+      "Try {exact(volts)}, and measure there: the calibration's range could miss --tolerance."
+    :settled(volts) => "Set {exact(volts)}."
   }
 }
 
-fn drive_settings(analysis: Analysis) -> Text {
+fn drive_settings(drives: [Recommendation], verdict: Verdict) -> Text {
   var rows = List<List<Text>>()
-  for index, advice in analysis.drives { rows.append(drive_rows(index, advice)) }
+  for index, advice in drives { rows.append(drive_rows(index, advice)) }
   settings = columns(["#", "drive", "order", "wanted", "expected", "range", "division"], rows)
-  "For the wanted division of light:\n{settings}{drive_verdict(analysis)}\n"
+  "For the wanted division of light:\n{settings}{drive_verdict(verdict)}\n"
 }
 
 pub fn text(measured: Measurements, analysis: Analysis) -> Text {
@@ -154,6 +151,6 @@ pub fn text(measured: Measurements, analysis: Analysis) -> Text {
   if analysis.is_poor_fit { sections.push(poor_fit_warning) }
   sections.push(calibrations(analysis))
   if analysis.proposal is some(next) { sections.push(next_measurement(next, measured.noise.floor)) }
-  if not analysis.drives.is_empty() { sections.push(drive_settings(analysis)) }
+  if analysis.verdict is some(verdict) { sections.push(drive_settings(analysis.drives, verdict)) }
   sections.join("\n")
 }
