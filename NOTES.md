@@ -25,6 +25,7 @@
 - Each dip in the chi-square is a calibration of its own, unless the ridge beside it is under 0.01.
   They're listed best first, and in a tie the higher Vpi comes first.
 - A fit is poor if noise 10% above the stated one would give its chi-square less than once in 1,000.
+  That allows for faint peaks that noise lifted over the floor, but unseen peaks alone excuse nothing.
 - The drive voltage is at the lowest dip in the error that's within `--tolerance`, or else the
   closest of all. With several `--want`s, the error is the largest of theirs.
 - The report says "Set" only if the fit isn't poor, and one voltage meets the division over the whole

@@ -83,7 +83,7 @@ pub fn analyze(measured: Measurements, request: Request) -> Analysis {
     none
   }
 
-  is_poor_fit = calibration.is_poor_fit(measured, rivals[0].best.misfit)
+  is_poor_fit = calibration.is_poor_fit(measured, rivals[0].best)
   var drives = List<Recommendation>(), verdict: Verdict? = none
   if not request.wanted.targets.is_empty() {
     for at, rival in rivals {

@@ -132,11 +132,36 @@ fn is_improbable(misfit: F64, degrees_of_freedom: F64) -> Bool {
   misfit > degrees_of_freedom * (1.0 - variance + 3.09 * variance.sqrt()).powi(3)
 }
 
-pub fn is_poor_fit(measured: Measurements, misfit: F64) -> Bool {
-  // Faint peaks are only seen when noise lifts them over the floor, which adds up to 0.3 to the
-  // expected misfit for each one that isn't seen.
-  limits = F64(measured.peaks.size - measured.seen_count())
+// Noise doesn't lift a peak by more standard deviations than this.
+const highest_lift = 5.0
+
+// How much more misfit is to be expected because a faint peak is only seen when noise lifts it over
+// the floor. `predicted` has the fit's height for each peak.
+fn allowance_for_lifts(measured: Measurements, predicted: [F64]) -> F64 {
+  require predicted.size == measured.peaks.size
+
+  // Unseen peaks excuse nothing by themselves, however many there are.
+  claim result == 0.0 or any i, peak in measured.peaks {
+    peak.reading is :seen(_) and predicted[i] < measured.noise.floor
+  }
+
+  floor = measured.noise.floor
+  var allowance = 0.0
+  for i, peak in measured.peaks {
+    if peak.reading is :seen(_) and predicted[i] < floor {
+      // This is just over the mean excess of a squared normal deviate that's known to pass `lift`.
+      lift = min((floor - predicted[i]) / measured.noise.deviation(floor), highest_lift)
+      allowance += lift * (lift + 0.8)
+    }
+  }
+
+  // Nor do lifts add more than 0.3, on average, for each peak that stays unseen.
+  min(allowance, 0.3 * F64(measured.peaks.size - measured.seen_count()))
+}
+
+pub fn is_poor_fit(measured: Measurements, best: Trial) -> Bool {
+  allowance = allowance_for_lifts(measured, search.heights(measured, best))
 
   // Thousands of peaks would expose the slightest error in the stated noise, so it may be 10% low.
-  is_improbable(misfit / (1.1 * 1.1), search.degrees_of_freedom(measured) + 0.3 * limits)
+  is_improbable(best.misfit / (1.1 * 1.1), search.degrees_of_freedom(measured) + allowance)
 }

@@ -1,5 +1,5 @@
 import ./bench { Bench }
-import ./bessel { Bessel }
+import ./bessel { Bessel, Order }
 import ./peaks { Noise }
 
 const searched = Range { low: 0.01, high: 8.0 }
@@ -149,6 +149,41 @@ test "many faint peaks don't make the true strength a poor fit, and a wrong one 
   noise = Noise { floor: 1.5, background: 1.0, scatter: 0.02 }
   voltages = List.filled_by(100, i => F64(i) / 50.0)
   measured = Bench { strength: 0.9, noise, seed: 1 }.measure(voltages, List.filled_by(20, n => n))
-  expect not is_poor_fit(measured, search.trial(measured, 0.9).misfit)
-  expect is_poor_fit(measured, search.trial(measured, 0.95).misfit)
+  expect not is_poor_fit(measured, search.trial(measured, 0.9))
+  expect is_poor_fit(measured, search.trial(measured, 0.95))
+}
+
+test "noise alone seldom makes a poor fit, however near the floor it is" {
+  set_time_limit(120s)
+  noise = Noise { floor: each(0.5, 1.5, 3.0, 10.0), background: 1.0, scatter: 0.02 }
+  orders: List<Order> = List.filled_by(each(8, 60), n => n)
+  alarms = List.filled_by(200, seed => {
+    measured = Bench { strength: 0.9, noise, seed }.measure([1.0, 2.0], orders)
+    is_poor_fit(measured, lowest_near(measured, 0.9))
+  })
+
+  expect alarms.count(is_alarm => is_alarm) <= 1
+}
+
+fn lowest_near(measured: Measurements, strength: F64) -> Trial {
+  polish(measured, [0.9, 1.0, 1.1].map(factor => search.trial(measured, strength * factor)), 1)
+}
+
+// Six seen peaks leave four degrees of freedom, for which the tables give 18.47, or 22.35 with 10%
+// more noise.
+test "unseen peaks don't move the line between a good fit and a poor one" {
+  seen = Bench { strength: 0.9 }.measure([1.0, 2.0], [0, 1, 2])
+  unseen = List.filled(each(0, 1000), peaks.Peak { volts: 1.0, order: 20, reading: :under_floor })
+  measured = Measurements(seen.peaks + unseen, seen.noise)
+  expect not is_poor_fit(measured, Trial { strength: 0.9, total: 1000.0, misfit: 22.0 })
+  expect is_poor_fit(measured, Trial { strength: 0.9, total: 1000.0, misfit: 23.0 })
+}
+
+test "a stray peak is only excused if noise could have lifted it over the floor" {
+  (floor, height, is_poor) = each((3.0, 5.0, false), (3.0, 10.0, true), (11.0, 11.0, true))
+  noise = Noise { floor, background: 1.0, scatter: 0.0 }
+  clean = Bench { strength: 0.9, noise }.measure([1.0, 2.0], List.filled_by(300, n => n))
+  stray = peaks.Peak { volts: 1.0, order: 20, reading: :seen(height) }
+  measured = Measurements(clean.peaks + [stray], noise)
+  expect is_poor_fit(measured, search.trial(measured, 0.9)) == is_poor
 }

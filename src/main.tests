@@ -77,6 +77,15 @@ test "peaks that no modulator would give are flagged" with scenarios {
   })
 }
 
+test "listing peaks that weren't seen doesn't hide a poor fit" with scenarios {
+  unseen = List.filled_by(300, i => "2.0,{8 + i},0\n").join("")
+  with_tool(() => {
+    result = calibrate("-", "--want 0=0 --scatter 0.3", "{sweep}{unseen}")
+    expect result.exit_code == 1 and result.stdout.contains("Warning: no calibration fits")
+    expect result.stdout.ends_with("so poor a fit.\n")
+  })
+}
+
 test "a range that reaches the end of the search is flagged" with scenarios {
   with_tool(() => {
     expect calibrate("sweep", "--min-vpi 3.4").stdout.contains("lower --min-vpi")

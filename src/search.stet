@@ -42,6 +42,11 @@ pub fn trial(measured: Measurements, strength: F64) -> Trial {
   trial_of(measured, strength, amplitudes(measured, strength))
 }
 
+// The height that a trial predicts for each peak.
+pub fn heights(measured: Measurements, tried: Trial) -> List<F64> {
+  amplitudes(measured, tried.strength).map(amplitude => tried.total * amplitude * amplitude)
+}
+
 // The totals that fit within `threshold` at this strength.
 pub fn totals_within(measured: Measurements, strength: F64, threshold: F64) -> Range {
   misfit.totals_within(measured, squared(amplitudes(measured, strength)), threshold)
