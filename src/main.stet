@@ -46,6 +46,13 @@ type Failure { exit_code: u8, message: Text }
 fn refusal(message: Str) -> Failure { Failure { exit_code: bad_input, message } }
 
 fn read_peaks(options: Options) -> peaks.Measurements {
+  // The floor and the noise are the ones that the user described.
+  claim if succeeds {
+    result.noise.floor == options.floor
+      and result.noise.scatter == options.scatter / 100.0
+      and result.noise.background == (options.noise else (options.floor / 3.0))
+  }
+
   bytes = io.reader_or_stdin(options.file.path()).read_all() catch e { fail refusal("{e}") }
   text = bytes.utf8() else fail refusal("the peaks aren't UTF-8 text")
   noise = Noise {
@@ -61,6 +68,15 @@ fn request(options: Options) -> Request {
   // The generator is the one that the user described.
   claim result.generator.limit == options.limit and result.generator.step == options.step
 
+  // So are the division and the range of Vpi.
+  claim result.wanted.tolerance == options.tolerance / 100.0
+  claim result.wanted.targets.size == options.want.size
+  claim every i, (order, percent) in options.want {
+    result.wanted.targets[i] == Target { order: order.abs(), share: percent / 100.0 }
+  }
+
+  claim result.min_vpi == options.min_vpi and result.max_vpi == options.max_vpi
+
   targets =
     options.want.map(((order, percent)) => Target { order: order.abs(), share: percent / 100.0 })
   Request {
@@ -72,6 +88,21 @@ fn request(options: Options) -> Request {
 }
 
 fn run(options: Options) -> u8 {
+  // What's analyzed is what the user gave.
+  claim before analysis.analyze(analyzed, asked) {
+    identical(asked, request(options)) and any read_peaks(given) returned read {
+      identical(given, options) and identical(read, analyzed)
+    }
+  }
+
+  // What's printed is the report of that analysis, and the exit code says if its fit was poor.
+  claim if succeeds {
+    any analysis.analyze(analyzed, _) returned analysis {
+      io.printed() == report.text(analyzed, analysis).bytes
+        and result == if analysis.is_poor_fit { 1 } else { 0 }
+    }
+  }
+
   measured = read_peaks(options)
   found = analysis.analyze(measured, request(options)) catch e { fail refusal(e.message) }
   io.write_stdout(report.text(measured, found)) catch e {

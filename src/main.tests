@@ -70,6 +70,23 @@ test "the number written for a peak under the floor changes nothing" with scenar
   })
 }
 
+// Every calibration predicts these two heights alike, and they're 12 apart. So the chi-square is
+// 12² over the sum of their variances.
+test "--noise and --scatter set each height's deviation" with scenarios {
+  (options, chi_square) = each(
+    ("--scatter 0", "72.00"),  // A third of the floor is 1.
+    ("--scatter 0 --noise 2", "18.00"),
+    ("--scatter 0 --noise 6", "2.00"),
+    ("--noise 1", "14.36"),             // 12² / (1 + 1.88² + 1 + 2.12²)
+    ("--noise 3 --scatter 4", "2.87"),  // 12² / (9 + 3.76² + 9 + 4.24²)
+  )
+
+  with_tool(() => {
+    printed = run_on("1,1,94\n1,-1,106\n", "--min-vpi 2 {options}").stdout
+    expect printed.contains(" {chi_square}\n")
+  })
+}
+
 test "peaks that no modulator would give are flagged" with scenarios {
   with_tool(() => {
     result = run_on("0,0,100\n0,1,100\n1,0,500\n1,1,20\n1,-1,300\n")

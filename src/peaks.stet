@@ -64,6 +64,8 @@ data Row { volts: Drive, order: SignedOrder, height: Height }
 Row is csv.Csv
 
 pub fn parse(text: Str, noise: Noise) -> Measurements {
+  claim if succeeds { identical(result.noise, noise) }
+
   rows = csv.decode<Row>(text, ',', csv.RecordOptions { trim_cells: true })
   peaks = rows.map(row => Peak {
     volts: row.volts,
