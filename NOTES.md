@@ -30,8 +30,8 @@
   closest of all. With several `--want`s, the error is the largest of theirs.
 - The report says "Set" only if the fit isn't poor, and one voltage meets the division over the whole
   range of every calibration.
-- The separating measurement is of order 0, 1, 2 or one in the file, and may be at 0 V. Past 200
-  steps, the voltages that are tried for it are 0.5% apart.
+- The separating measurement is of order 0, 1, 2 or one in the file, and may be at 0 V. The voltages
+  that are tried for it run up to the limit, and are one step or at most 0.5% apart.
 - `--limit` and `--step` have at most 9 decimal places, and steps are counted from 0 V. Measured
   voltages may be above the limit or between steps.
 - To keep the arithmetic finite, orders go up to 10,000, depths are searched up to 10,000 rad, and

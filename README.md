@@ -25,11 +25,11 @@ Give the noise floor, the equipment's limit and the generator's step. `--want 0=
       2    2.426  2.401 to 2.450   1.295         981.6        0.00
       3    1.406  1.396 to 1.417   2.234         981.6        0.00
 
-    To tell them apart, measure order 2 at 1.41 V, add it to the file and run again:
+    To tell them apart, measure the carrier (order 0) at 4.34 V, add it to the file and run again:
       #  expected height           range
-      1            33.14  27.78 to 38.79
-      2            95.83  85.58 to 106.7
-      3            231.1  208.3 to 255.0
+      1            154.3  138.9 to 170.4
+      2  under the floor     up to 5.004
+      3            48.12  38.96 to 57.63
     No two of these ranges overlap.
 
     For the wanted division of light:
@@ -41,7 +41,7 @@ Give the noise floor, the equipment's limit and the generator's step. `--want 0=
 
 A calibration's range is what fits within three standard deviations. Add the proposed peak, and one is left. This ends with `Set 2.6 V.`:
 
-    (cat examples/carrier.csv; echo 1.41,2,34.0) | tmp/main - --floor 3 --limit 5 --step 0.01 --want 0=0
+    (cat examples/carrier.csv; echo 4.34,0,155.0) | tmp/main - --floor 3 --limit 5 --step 0.01 --min-vpi 1.2 --want 0=0
 
 A wanted share is for one peak, so this makes the carrier and each first sideband equal:
 

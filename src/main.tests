@@ -46,11 +46,11 @@ test "the carrier alone leaves rivals, which are all shown" with scenarios {
       2    2.426  2.401 to 2.450   1.295         981.6        0.00
       3    1.406  1.396 to 1.417   2.234         981.6        0.00
 
-    To tell them apart, measure order 2 at 1.41 V, add it to the file and run again:
+    To tell them apart, measure the carrier (order 0) at 4.34 V, add it to the file and run again:
       #  expected height           range
-      1            33.14  27.78 to 38.79
-      2            95.83  85.58 to 106.7
-      3            231.1  208.3 to 255.0
+      1            154.3  138.9 to 170.4
+      2  under the floor     up to 5.004
+      3            48.12  38.96 to 57.63
     No two of these ranges overlap.
 
     """
@@ -185,8 +185,9 @@ test "a voltage is printed in full, and stops at the last step within the limit"
 }
 
 test "the proposed measurement settles the calibration" with scenarios {
+  row = each("4.34,0,155.0", "1.41,2,34.0")  // The proposal, and one that's nearly as good.
   with_tool(() => {
-    result = calibrate("-", "--min-vpi 1.2 --want 0=0", "{carrier}1.41,2,34.0\n")
+    result = calibrate("-", "--min-vpi 1.2 --want 0=0", "{carrier}{row}\n")
     expect result.stdout.contains("One calibration survives:")
     expect result.stdout.ends_with("Set 2.6 V.\n")
   })

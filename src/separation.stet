@@ -9,7 +9,8 @@ import ./search
 // of one raises the chi-square of a rival that's clear of it by about 16 or more.
 const allowed_deviations = 2.0
 
-// Every step is tried up to this one. After it, each setting is higher by this part of itself.
+// Each setting that's tried is higher than the last by at most this part of it, or else by one
+// step.
 const fineness = 200
 
 // What the new peak would read if one calibration were right, with its range and the noise allowed
@@ -102,6 +103,16 @@ fn orders_to_try(measured: Measurements) -> List<Order> {
   orders.keys()
 }
 
+fn next_setting(steps: Int, last_step: Int) -> Int {
+  require 0 <= steps < last_step
+  claim steps < result <= last_step
+
+  // It's the very next step, or at most 0.5% higher.
+  claim result == steps + 1 or 1000 * result <= 1005 * steps
+
+  steps + min(max(steps / fineness, 1), last_step - steps)
+}
+
 // Prefers the peak that parts the most pairs of rivals, and then the one whose closest neighbors
 // are furthest apart.
 pub fn propose(measured: Measurements, findings: Findings, generator: Generator) -> Proposal {
@@ -123,6 +134,6 @@ pub fn propose(measured: Measurements, findings: Findings, generator: Generator)
     }
 
     if steps == last_step { return best }
-    steps += min(steps / fineness + 1, last_step - steps)
+    steps = next_setting(steps, last_step)
   }
 }

@@ -18,6 +18,15 @@ test "a pair is apart only if its forecasts don't touch" {
     == Merit { pairs_apart: 2, least_clearance: 0.0 }
 }
 
+test next_setting {
+  0, 5000    => 1
+  200, 5000  => 201
+  399, 5000  => 400
+  400, 5000  => 402
+  1000, 5000 => 1005
+  1000, 1002 => 1002
+}
+
 test "whichever rival is right, the proposed peak leaves just that one" {
   measured = Bench { strength: 0.92 }.measure([0.0, 2.2], [0])
   findings = calibration.find(measured, searched)
