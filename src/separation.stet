@@ -97,7 +97,13 @@ fn Merit.beats(self, other: Merit) -> Bool {
 }
 
 // The peaks nearest the carrier, and any others that the instrument is known to reach.
+spec fn can_measure(measured: Measurements, order: Order) -> Bool {
+  order <= 2 or any peak in measured.peaks { peak.order == order }
+}
+
 fn orders_to_try(measured: Measurements) -> List<Order> {
+  claim every order: Order { result.has(order) == can_measure(measured, order) }
+
   var orders = Set<Order>.of([0, 1, 2])
   for peak in measured.peaks { orders.add(peak.order) }
   orders.keys()
@@ -117,6 +123,10 @@ fn next_setting(steps: Int, last_step: Int) -> Int {
 // are furthest apart.
 pub fn propose(measured: Measurements, findings: Findings, generator: Generator) -> Proposal {
   claim generator.allows(result.volts)
+  claim can_measure(measured, result.order)
+
+  // No peak that was tried parts more pairs.
+  claim every merit(_) returned scored { scored.pairs_apart <= result.pairs_apart }
 
   outlines = findings.rivals.map(rival => outline(measured, rival, findings.threshold))
   orders = orders_to_try(measured)
@@ -124,8 +134,18 @@ pub fn propose(measured: Measurements, findings: Findings, generator: Generator)
   var best = Proposal { volts: 0, order: 0, forecasts: [], pairs_apart: 0 }
   var best_merit: Merit? = none, steps = 0
   loop {
+    invariant can_measure(measured, best.order)
+    invariant if best_merit is some(top) { top.pairs_apart == best.pairs_apart }
+    invariant if best_merit is none { merit never called }
+    invariant every merit(_) returned scored { scored.pairs_apart <= best.pairs_apart }
+
     volts = generator.volts_at(steps)
     for order in orders {
+      invariant can_measure(measured, best.order)
+      invariant if best_merit is some(top) { top.pairs_apart == best.pairs_apart }
+      invariant if best_merit is none { merit never called }
+      invariant every merit(_) returned scored { scored.pairs_apart <= best.pairs_apart }
+
       forecasts = forecast_all(outlines, F64(volts), order, measured.noise)
       scored = merit(forecasts)
       if best_merit is some(earlier) and not scored.beats(earlier) { continue }

@@ -61,3 +61,102 @@ test "a generator with very many steps is searched quickly" {
   finest = Generator { step: 0.000000001, limit: 9_000_000_000 }
   expect propose(measured, calibration.find(measured, searched), finest).pairs_apart == 3
 }
+
+test "an order in the file is proposed if it does better than those near the carrier" {
+  // Order 6 is dark at 0.3 V for every rival, so it only says that the instrument reaches it.
+  carrier = Bench { strength: 0.92 }.measure([0.0, 2.2], [0])
+  dark = Peak { volts: 0.3, order: 6, reading: :under_floor }
+  wide = Measurements(carrier.peaks + [dark], carrier.noise)
+  findings = calibration.find(carrier, searched)
+  generator = Generator { step: 5, limit: 5 }
+  expect propose(carrier, findings, generator).order <= 2
+  expect propose(wide, findings, generator).order == 6
+}
+
+// The merit from its definition, by looking at every pair of forecasts.
+fn plain_merit(forecasts: [Forecast]) -> (Int, F64) {
+  var apart = 0, least = F64.infinity()
+  for i, a in forecasts {
+    for j, b in forecasts {
+      if a.heights.high < b.heights.low { apart += 1 }
+      is_next =
+        a.expected <= b.expected and not forecasts.any(c => a.expected < c.expected < b.expected)
+      if i != j and is_next {
+        reach = (a.heights.high - a.expected) + (b.expected - b.heights.low)
+        least = min(least, (b.expected - a.expected) / reach)
+      }
+    }
+  }
+
+  (apart, least)
+}
+
+// A carrier with and without the drive, which leaves rivals, and one more peak at a low voltage.
+data Survey { strength: u8, order: u8, seed: u8 }
+
+fn Survey.measure(self) -> Measurements {
+  bench = Bench { strength: 0.8 + F64(@strength) / 150.0, seed: Int(@seed) }
+  faint = Peak { volts: 0.01, order: 3 + @order % 6, reading: :under_floor }
+  Measurements(bench.measure([0.0, 2.2], [0]).peaks + [faint], bench.noise)
+}
+
+test "no step and order do better than the proposal" (survey: Survey, step: u8, steps: u16) {
+  set_time_limit(120s)
+  measured = survey.measure()
+  findings = calibration.find(measured, searched)
+  last_step = Int(steps) % 401  // Up to here, 0.5% is less than two steps.
+  size = Volts.units((Int(step) + 10) * 1_000_000)
+  proposal = propose(measured, findings, Generator { step: size, limit: size * last_step + 0.001 })
+
+  outlines = findings.rivals.map(rival => outline(measured, rival, findings.threshold))
+  expect proposal.forecasts
+    == forecast_all(outlines, F64(proposal.volts), proposal.order, measured.noise)
+  proposed = plain_merit(proposal.forecasts)
+  expect proposal.pairs_apart == proposed.0
+  for setting in 0..=last_step {
+    for order in [0, 1, 2, measured.peaks[2].order] {
+      expect plain_merit(forecast_all(outlines, F64(size * setting), order, measured.noise))
+        <= proposed
+    }
+  }
+}
+
+// The least and greatest heights that fits of this strength predict for the proposed peak.
+fn predicted(measured: Measurements, findings: Findings, next: Proposal, strength: F64) -> Range {
+  totals = search.totals_within(measured, strength, findings.threshold)
+  heights = totals.times(Bench { strength, total: 1.0 }.height(F64(next.volts), next.order))
+  Range {
+    low: max(heights.low, measured.noise.floor),
+    high: max(heights.high, measured.noise.floor),
+  }
+}
+
+// Totals are only sampled, so the whole allowance for noise is only owed where they are.
+fn check_forecasts(measured: Measurements) {
+  findings = calibration.find(measured, searched)
+  proposal = propose(measured, findings, usual_generator)
+  for index, rival in findings.rivals {
+    forecast = proposal.forecasts[index].heights
+    for part in 0..=10 {
+      strength =
+        rival.strengths.low + (rival.strengths.high - rival.strengths.low) * F64(part) / 10.0
+      heights = predicted(measured, findings, proposal, strength)
+      expect forecast.low <= heights.low and heights.high <= forecast.high
+    }
+
+    for strength in [rival.strengths.low, rival.best.strength, rival.strengths.high] {
+      Range { low, high } = predicted(measured, findings, proposal, strength)
+      expect forecast.low <= low - 2.0 * measured.noise.deviation(low) + 1e-9
+      expect forecast.high >= high + 2.0 * measured.noise.deviation(high) - 1e-9
+    }
+  }
+}
+
+test "a forecast holds what any fit in its rival's range predicts" (survey: Survey) {
+  set_time_limit(120s)
+  check_forecasts(survey.measure())
+}
+
+test "it does so too where the greatest total lies between two samples" {
+  check_forecasts(Survey { strength: 8, order: 0, seed: 10 }.measure())
+}
