@@ -44,6 +44,12 @@ pub fn analyze(measured: Measurements, request: Request) -> Analysis {
 
   claim if succeeds and result.proposal is some(next) { request.generator.allows(next.volts) }
 
+  // Each calibration's chi-square is that of the peaks, in which one under the floor counts only if
+  // it's predicted to be taller.
+  claim if succeeds {
+    every rival in result.rivals { rival.best.is_scored(measured) }
+  }
+
   // There's a measurement to make whenever there are rivals, and a voltage for each of them
   // whenever a division is wanted.
   claim if succeeds { (result.proposal is not none) == (result.rivals.size > 1) }

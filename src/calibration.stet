@@ -49,9 +49,15 @@ fn halfway(measured: Measurements, a: Trial, b: Trial) -> Trial {
 
 // Closes in on the lowest point between the neighbors of profile[at].
 fn polish(measured: Measurements, profile: [Trial], at: Int) -> Trial {
+  claim identical(result, profile[at])
+    or (result.misfit < profile[at].misfit and result.is_scored(measured))
+
   var left = profile[max(at - 1, 0)], bottom = profile[at]
   var right = profile[min(at + 1, profile.size - 1)]
   for _ in 0..halvings {
+    invariant identical(bottom, profile[at])
+      or (bottom.misfit < profile[at].misfit and bottom.is_scored(measured))
+
     (before, after) = (halfway(measured, left, bottom), halfway(measured, bottom, right))
     if before.misfit < bottom.misfit and before.misfit <= after.misfit {
       right = bottom
@@ -69,12 +75,18 @@ fn polish(measured: Measurements, profile: [Trial], at: Int) -> Trial {
 }
 
 fn valleys(measured: Measurements, searched: Range) -> List<Valley> {
+  claim every valley in result { valley.bottom.is_scored(measured) }
+
   profile = search.profile(measured, searched)
-  split_at_ridges(profile.map(tried => tried.misfit)).map(((left, bottom, right)) => Valley {
-    left: profile[left],
-    bottom: polish(measured, profile, bottom),
-    right: profile[right],
-  })
+  var found = List<Valley>()
+  for (left, at, right) in split_at_ridges(profile.map(tried => tried.misfit)) {
+    invariant every valley in found { valley.bottom.is_scored(measured) }
+
+    bottom = polish(measured, profile, at)
+    found.push(Valley { left: profile[left], bottom, right: profile[right] })
+  }
+
+  found
 }
 
 // The strength at which a valley's side rises past the threshold, or its top if it never does.
@@ -98,6 +110,9 @@ fn survivors(measured: Measurements, found: [Valley], threshold: F64) -> List<Ca
   }
 
   claim every kept in result { kept.best.misfit <= threshold }
+  claim every kept in result {
+    any valley in found { identical(kept.best, valley.bottom) }
+  }
 
   var calibrations = List<Calibration>()
   for valley in found {
@@ -115,6 +130,8 @@ fn survivors(measured: Measurements, found: [Valley], threshold: F64) -> List<Ca
 pub data Findings { rivals: List<Calibration>, threshold: F64 }
 
 pub fn find(measured: Measurements, searched: Range) -> Findings {
+  claim every rival in result.rivals { rival.best.is_scored(measured) }
+
   found = valleys(measured, searched)
   best = found.min_by(valley => valley.bottom.misfit) else panic("a profile has a valley")
   threshold = search.threshold(measured, best.bottom.misfit)

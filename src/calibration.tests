@@ -128,6 +128,29 @@ test "the calibrations cover just what a plain scan accepts" (plan: Plan, seed: 
   }
 }
 
+test "a peak under the floor counts only against the fits that predict a taller one" (
+  seed: u8,
+  order: u8,
+  tenths: u8,
+) {
+  set_time_limit(120s)
+  weak = Range { low: 0.01, high: 2.6 }
+  before = Bench { strength: 0.92, seed: Int(seed) }.measure([0.0, 2.2], [0])
+  limit = peaks.Peak { volts: F64(tenths % 23) / 10.0, order: order % 12, reading: :under_floor }
+  after = Measurements(before.peaks + [limit], before.noise)
+  kept = find(after, weak).rivals
+  for rival in find(before, weak).rivals {
+    Trial { strength, total, misfit } = rival.best
+    predicted = Bench { strength, total }.height(limit.volts, limit.order)
+    rescored = search.trial(after, strength).misfit
+    if predicted <= before.noise.floor {
+      expect rescored.is_near(misfit, 1e-9) and covers(kept, strength)
+    } else {
+      expect rescored > misfit
+    }
+  }
+}
+
 test "the true strength survives nearly every noisy sweep" {
   missed = List.filled_by(100, seed => {
     bench = Bench { strength: 0.2 + F64(seed) / 30.0, seed }

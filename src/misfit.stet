@@ -3,13 +3,32 @@
 // Each peak's share is given as a range. A range of one value gives the misfit of one modulator
 // strength. Ranges that cover an interval of strengths give a misfit that none of them can beat.
 import ./bessel { Range }
-import ./peaks { Measurements, Noise, Reading }
+import ./peaks { Measurements, Noise, Peak, Reading }
 
 // No total height is chosen to suit a share smaller than this, since it could overflow.
 const faintest_share = 1e-100
 
 // `total` is the height that all of the light would have in one peak.
 pub data Fit { total: F64, misfit: F64 }
+
+spec fn squared_error(predicted: F64, height: F64, noise: Noise) -> F64 {
+  error = (predicted - height) * (1.0 / noise.deviation(height))
+  error * error
+}
+
+// The chi-square of the first `count` peaks, if each is predicted to have its share of `total`. A
+// peak under the floor adds to it only if it's predicted to be taller than the floor.
+pub spec fn chi_square(measured: Measurements, shares: [F64], total: F64, count: Int) -> F64 {
+  if not (0 < count <= min(measured.peaks.size, shares.size)) { return 0.0 }
+  others = chi_square(measured, shares, total, count - 1)
+  (predicted, noise) = (total * shares[count - 1], measured.noise)
+  match measured.peaks[count - 1].reading {
+    :under_floor if predicted > noise.floor => others + squared_error(predicted, noise.floor, noise)
+    :seen(height) if predicted < height or predicted > height =>
+      others + squared_error(predicted, height, noise)
+    else => others
+  }
+}
 
 // How far the predicted heights lie above a reading, or if it's negative, below it.
 fn overshoot(reading: Reading, floor: F64, predicted: Range) -> F64 {
@@ -33,35 +52,51 @@ fn tallest_allowed(reading: Reading, noise: Noise) -> F64 {
   }
 }
 
-// Adds up `term(error, growth)` over the peaks. `error` is a peak's overshoot in standard
-// deviations, and `growth` is how fast that rises with the total.
-inline fn sum_over_peaks(
-  measured: Measurements,
-  shares: [Range],
-  total: F64,
-  term: fn(F64, F64) -> F64,
-) -> F64 {
+// How far a peak's predicted heights overshoot its reading, at this total.
+fn excess(peak: Peak, noise: Noise, share: Range, total: F64) -> F64 {
+  overshoot(peak.reading, noise.floor, Range { low: total * share.low, high: total * share.high })
+}
+
+fn weight(peak: Peak, noise: Noise) -> F64 {
+  1.0 / noise.deviation(tallest_allowed(peak.reading, noise))
+}
+
+// Whether each range is of one value.
+spec fn are_exact(shares: [Range]) -> Bool {
+  every share in shares { identical(share.low, share.high) }
+}
+
+spec fn lows(shares: [Range]) -> [F64] { shares.map(share => share.low) }
+
+pub fn with_total(measured: Measurements, shares: [Range], total: F64) -> F64 {
+  require shares.size == measured.peaks.size
+  claim if are_exact(shares) {
+    identical(result, chi_square(measured, lows(shares), total, shares.size))
+  }
+
   var sum = 0.0
   for i, peak in measured.peaks {
-    share = shares[i]
-    predicted = Range { low: total * share.low, high: total * share.high }
-    excess = overshoot(peak.reading, measured.noise.floor, predicted)
-    weight = 1.0 / measured.noise.deviation(tallest_allowed(peak.reading, measured.noise))
-    sum += term(excess * weight, (if excess > 0.0 { share.low } else { share.high }) * weight)
+    invariant if are_exact(shares) { identical(sum, chi_square(measured, lows(shares), total, i)) }
+
+    over = excess(peak, measured.noise, shares[i], total)
+    if over == 0.0 { continue }
+    error = over * weight(peak, measured.noise)
+    sum += error * error
   }
 
   sum
 }
 
-pub fn with_total(measured: Measurements, shares: [Range], total: F64) -> F64 {
-  require shares.size == measured.peaks.size
-
-  sum_over_peaks(measured, shares, total, (error, _) => error * error)
-}
-
 // Half the derivative of `with_total` by the total.
 fn slope(measured: Measurements, shares: [Range], total: F64) -> F64 {
-  sum_over_peaks(measured, shares, total, (error, growth) => error * growth)
+  var sum = 0.0
+  for i, peak in measured.peaks {
+    over = excess(peak, measured.noise, shares[i], total)
+    scale = weight(peak, measured.noise)
+    sum += (over * scale) * ((if over > 0.0 { shares[i].low } else { shares[i].high }) * scale)
+  }
+
+  sum
 }
 
 // The totals at which some peak starts or stops overshooting, in order from 0.
@@ -81,6 +116,9 @@ fn corners(measured: Measurements, shares: [Range]) -> List<F64> {
 // its zero can be found exactly.
 pub fn best(measured: Measurements, shares: [Range]) -> Fit {
   require shares.size == measured.peaks.size
+  claim if are_exact(shares) {
+    identical(result.misfit, chi_square(measured, lows(shares), result.total, shares.size))
+  }
 
   totals = corners(measured, shares)
   rising = totals.partition_point(total => slope(measured, shares, total) < 0.0)

@@ -63,11 +63,30 @@ pub fn Measurements.seen_count(self) -> Int { @peaks.count(peak => peak.reading 
 data Row { volts: Drive, order: SignedOrder, height: Height }
 Row is csv.Csv
 
+fn read_rows(text: Str) -> List<Row> {
+  csv.decode<Row>(text, ',', csv.RecordOptions { trim_cells: true })
+}
+
+spec fn Peak.is_from(self, row: Row, floor: F64) -> Bool {
+  @volts == row.volts and @order == row.order.abs() and match @reading {
+    :under_floor => row.height < floor
+    :seen(height) => height == row.height and height >= floor
+  }
+}
+
 pub fn parse(text: Str, noise: Noise) -> Measurements {
   claim if succeeds { identical(result.noise, noise) }
 
-  rows = csv.decode<Row>(text, ',', csv.RecordOptions { trim_cells: true })
-  peaks = rows.map(row => Peak {
+  // Each row becomes a peak, which keeps no height that's under the floor.
+  claim if succeeds {
+    any read_rows(given) returned rows {
+      given == text
+        and result.peaks.size == rows.size
+        and every i, row in rows { result.peaks[i].is_from(row, noise.floor) }
+    }
+  }
+
+  peaks = read_rows(text).map(row => Peak {
     volts: row.volts,
     order: row.order.abs(),
     reading: noise.reading(row.height),

@@ -3,7 +3,7 @@
 // A fixed grid would step over the narrow dips that precise peaks make. So the range is cut into
 // cells, a cell is dropped only if a bound shows that nothing in it fits comparably well, and
 // what's left is cut finer.
-import ./bessel { Bessel, Range }
+import ./bessel { Bessel, Order, Range }
 import ./misfit
 import ./peaks { Measurements }
 
@@ -23,6 +23,10 @@ const max_cell_depth = 0.005
 pub data Trial { strength: F64, total: F64, misfit: F64 }
 
 fn amplitudes(measured: Measurements, strength: F64) -> List<F64> {
+  claim any Bessel.jn(orders, depths) returned answer {
+    asks_for(measured, strength, orders, depths) and identical(answer, result)
+  }
+
   Bessel.jn(
     measured.peaks.map(peak => peak.order),
     measured.peaks.map(peak => strength * peak.volts),
@@ -33,12 +37,42 @@ fn squared(amplitudes: [F64]) -> List<Range> {
   amplitudes.map(amplitude => Range.at(amplitude * amplitude))
 }
 
+// Whether the misfit is the chi-square of these amplitudes, at the trial's total.
+spec fn Trial.has_misfit_of(self, measured: Measurements, amplitudes: [F64]) -> Bool {
+  shares = amplitudes.map(amplitude => amplitude * amplitude)
+  shares.size == measured.peaks.size
+    and identical(@misfit, misfit.chi_square(measured, shares, @total, shares.size))
+}
+
+spec fn asks_for(measured: Measurements, strength: F64, orders: [Order], depths: [F64]) -> Bool {
+  orders.size == measured.peaks.size
+    and depths.size == orders.size
+    and every i, peak in measured.peaks {
+      orders[i] == peak.order and identical(depths[i], strength * peak.volts)
+    }
+}
+
+// Whether the misfit is the chi-square of what jn gave for these peaks, at the trial's strength.
+pub spec fn Trial.is_scored(self, measured: Measurements) -> Bool {
+  any Bessel.jn(orders, depths) returned answer {
+    asks_for(measured, @strength, orders, depths) and @has_misfit_of(measured, answer)
+  }
+}
+
 fn trial_of(measured: Measurements, strength: F64, amplitudes: [F64]) -> Trial {
+  claim identical(result.strength, strength) and result.has_misfit_of(measured, amplitudes)
+
   fit = misfit.best(measured, squared(amplitudes))
+  prove identical(
+    squared(amplitudes).map(share => share.low),
+    amplitudes.map(amplitude => amplitude * amplitude),
+  )
   Trial { strength, total: fit.total, misfit: fit.misfit }
 }
 
 pub fn trial(measured: Measurements, strength: F64) -> Trial {
+  claim identical(result.strength, strength) and result.is_scored(measured)
+
   trial_of(measured, strength, amplitudes(measured, strength))
 }
 
@@ -93,8 +127,12 @@ fn strength_at(searched: Range, position: Int) -> F64 {
 data Sweep { trials: List<Trial>, bounds: List<F64> }
 
 fn sweep(measured: Measurements, searched: Range, stretch: Stretch) -> Sweep {
+  claim every tried in result.trials { tried.is_scored(measured) }
+
   var trials = List<Trial>(), bounds = List<F64>(), previous = List<F64>()
   for edge in 0..=stretch.cells {
+    invariant every tried in trials { tried.is_scored(measured) }
+
     strength = strength_at(searched, stretch.start + edge * stretch.width)
     current = amplitudes(measured, strength)
     right = trial_of(measured, strength, current)
@@ -135,14 +173,20 @@ fn runs(start: Int, end: Int, is_chosen: fn(Int) -> Bool) -> List<(Int, Int)> {
 // Returns trials in order of strength, which lie close together wherever the fit may be comparable
 // with the best.
 pub fn profile(measured: Measurements, searched: Range) -> List<Trial> {
+  claim every tried in result { tried.is_scored(measured) }
+
   whole_depth = (searched.high - searched.low) * measured.top_volts
   var pending = Deque<Stretch>(), kept = List<Trial>(), best = F64.infinity()
   pending.push_back(Stretch { start: 0, cells: 1, width: last_position }.finer())
   while pending.pop_front() is some(stretch) {
+    invariant every tried in kept { tried.is_scored(measured) }
+
     swept = sweep(measured, searched, stretch)
     for tried in swept.trials { best = min(best, tried.misfit) }
     comparable = threshold(measured, best)
     for (first, cells) in runs(0, stretch.cells, cell => swept.bounds[cell] <= comparable) {
+      invariant every tried in kept { tried.is_scored(measured) }
+
       open = stretch.part(first, cells)
       if not open.is_resolved(whole_depth) {
         pending.push_back(open.finer())
