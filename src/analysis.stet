@@ -44,10 +44,22 @@ pub fn analyze(measured: Measurements, request: Request) -> Analysis {
 
   claim if succeeds and result.proposal is some(next) { request.generator.allows(next.volts) }
 
+  // No calibration that was found to fit comparably well is left out.
+  claim if succeeds {
+    calibration.has_every_comparable_dip(result.rivals, measured, result.searched)
+  }
+
   // Each calibration's chi-square is that of the peaks, in which one under the floor counts only if
   // it's predicted to be taller.
   claim if succeeds {
     every rival in result.rivals { rival.best.is_scored(measured) }
+  }
+
+  // The fit is judged by the first of them.
+  claim if succeeds {
+    any calibration.is_poor_fit(_, judged) returned is_poor {
+      identical(judged, result.rivals[0].best) and is_poor == result.is_poor_fit
+    }
   }
 
   // There's a measurement to make whenever there are rivals, and a voltage for each of them

@@ -129,7 +129,39 @@ fn survivors(measured: Measurements, found: [Valley], threshold: F64) -> List<Ca
 // `rivals` has the best fit first. `threshold` is the largest misfit that counted as comparable.
 pub data Findings { rivals: List<Calibration>, threshold: F64 }
 
+// Whether each dip that was found in `searched` is among the rivals, if it's within the threshold
+// that the lowest dip sets.
+pub spec fn has_every_comparable_dip(
+  rivals: [Calibration],
+  measured: Measurements,
+  searched: Range,
+) -> Bool {
+  any valleys(given, range) returned found {
+    identical(given, measured) and identical(range, searched) and any lowest in found {
+      threshold = search.threshold(measured, lowest.bottom.misfit)
+      every valley in found {
+        not valley.bottom.misfit < lowest.bottom.misfit
+          and if valley.bottom.misfit <= threshold {
+            any rival in rivals { identical(rival.best, valley.bottom) }
+          }
+      }
+    }
+  }
+}
+
 pub fn find(measured: Measurements, searched: Range) -> Findings {
+  claim has_every_comparable_dip(result.rivals, measured, searched)
+  claim every rival in result.rivals { rival.best.misfit <= result.threshold }
+
+  // Whatever the threshold is, no dip is left out unless another beats it by more than 9.
+  claim any valleys(_, _) returned found {
+    every valley in found {
+      if every other in found { valley.bottom.misfit <= other.bottom.misfit + 9.0 } {
+        any rival in result.rivals { identical(rival.best, valley.bottom) }
+      }
+    }
+  }
+
   claim every rival in result.rivals { rival.best.is_scored(measured) }
 
   found = valleys(measured, searched)

@@ -17,6 +17,34 @@ test split_at_ridges {
   [1.0, 2.0, 0.0]                => [(0, 0, 1), (1, 2, 2)]
 }
 
+test "the valleys cover any short profile, and each has its lowest point as its bottom" {
+  levels = [0.0, 0.004, 0.012, 0.02, 5.0]
+  for code in 0..levels.size.pow(6) {
+    misfits = List.filled_by(6, place => levels[code / levels.size.pow(place) % levels.size])
+    found = split_at_ridges(misfits)
+    var reached = 0
+    for (left, bottom, right) in found {
+      expect left == reached and left <= bottom <= right
+      expect misfits[left..right + 1].all(misfit => misfit >= misfits[bottom])
+      reached = right
+    }
+
+    expect reached == 5
+
+    // Two bottoms have a ridge between them, and the dips in one valley don't.
+    for i in 1..found.size {
+      expect misfits[found[i].0] - max(misfits[found[i - 1].1], misfits[found[i].1]) >= 0.01
+    }
+
+    for (left, bottom, right) in found {
+      for at in left..=right {
+        between = misfits[min(at, bottom)..max(at, bottom) + 1]
+        expect between.all(misfit => misfit - misfits[at] < 0.01)
+      }
+    }
+  }
+}
+
 test "a full sweep leaves one calibration" {
   measured = Bench { strength: 0.75 }.measure([0.5, 1.3, 2.0, 3.1], [0, 1, 2])
   [only] = find(measured, searched).rivals else panic("expected one calibration")

@@ -44,6 +44,13 @@ fn calibration_row(index: Int, rival: Calibration) -> List<Text> {
 }
 
 fn calibrations(analysis: Analysis) -> Text {
+  // The table has a row for each rival.
+  claim any columns(_, rows) returned lines {
+    result.contains(lines)
+      and rows.size == analysis.rivals.size
+      and every i, rival in analysis.rivals { rows[i] == calibration_row(i, rival) }
+  }
+
   rivals = analysis.rivals
   var text = if rivals.size == 1 {
     "One calibration survives:\n"
@@ -140,6 +147,8 @@ fn drive_verdict(verdict: Verdict) -> Text {
 }
 
 fn drive_settings(drives: [Recommendation], verdict: Verdict) -> Text {
+  claim result.contains(drive_verdict(verdict))
+
   var rows = List<List<Text>>()
   for index, advice in drives { rows.append(drive_rows(index, advice)) }
   settings = columns(["#", "drive", "order", "wanted", "expected", "range", "division"], rows)
@@ -147,6 +156,16 @@ fn drive_settings(drives: [Recommendation], verdict: Verdict) -> Text {
 }
 
 pub fn text(measured: Measurements, analysis: Analysis) -> Text {
+  claim result.contains(calibrations(analysis))
+  claim if analysis.is_poor_fit { result.contains(poor_fit_warning) }
+  claim if analysis.proposal is some(next) {
+    result.contains(next_measurement(next, measured.noise.floor))
+  }
+
+  claim if analysis.verdict is some(verdict) {
+    result.ends_with(drive_settings(analysis.drives, verdict))
+  }
+
   var sections: List<Text> = [summary(measured, analysis)]
   if analysis.is_poor_fit { sections.push(poor_fit_warning) }
   sections.push(calibrations(analysis))

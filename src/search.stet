@@ -92,6 +92,8 @@ pub fn degrees_of_freedom(measured: Measurements) -> F64 { F64(max(measured.seen
 // The largest misfit that's comparable with `best`. If the peaks scatter more than their stated
 // noise, the margin grows to match, so that understating the noise can't hide a rival.
 pub fn threshold(measured: Measurements, best: F64) -> F64 {
+  claim best.is_nan() or result >= best + 9.0
+
   scaled = margin * best / degrees_of_freedom(measured)
   if scaled > margin { best + scaled } else { best + margin }
 }
