@@ -69,15 +69,17 @@ fn best_steps(division: Division, depth_per_step: F64, last_step: Int) -> Int {
   last = (max_depth / depth_per_step).to_int_clamped(0, last_step)
   stride = (scan_depth / depth_per_step).to_int_clamped(1, max(last, 1))
   last_point = last / stride
-  var closest = Candidate { steps: 0, miss: F64.infinity() }
+  var closest = Candidate { steps: 0, miss: F64.infinity() }, foot: Int? = none
   for start in 0..=last_point by block_size {
     // A block overlaps the next by a point at each end. The scan's own ends are repeated.
     points = List.filled_by(block_size + 2, i => (start + i - 1).clamp(0, last_point))
     missed = misses(division.targets, depth_per_step, points.map(point => point * stride))
     for i in 1..=min(block_size, last_point - start + 1) {
-      is_dip = (points[i] == 0 or missed[i] < missed[i - 1]) and missed[i] <= missed[i + 1]
-      if not is_dip { continue }
-      (low, high) = around(points[i] * stride, stride, 0, last)
+      // Rounding makes the miss level while a share is tiny, so a fall is only a dip once it rises.
+      if points[i] == 0 or missed[i] < missed[i - 1] { foot = points[i] }
+      if points[i] < last_point and missed[i + 1] <= missed[i] { continue }
+      point = foot.take() else continue
+      (low, high) = around(point * stride, stride, 0, last)
       dip = bottom_of_dip(division.targets, depth_per_step, low, high)
       if dip.miss <= division.tolerance { return dip.steps }
       if dip.miss < closest.miss { closest = dip }

@@ -1,3 +1,4 @@
+import ./bessel { Bessel }
 import ./search { Trial }
 
 // A modulator of about one radian per volt, so that a voltage is a depth.
@@ -40,6 +41,12 @@ test "a division that can't be had gets the closest setting, marked as missed" {
   expect recommend(calibrated(), want(0, 0.0), Generator { step: 3, limit: 2 }).volts == 0
 }
 
+test "a faint share of a high order isn't left at 0 V, where there's none" {
+  expect recommend(calibrated(), want(4, 0.009), fine).volts == 2.699
+  expect recommend(calibrated(), want(30, 0.009), fine).volts == 28.786
+  expect recommend(calibrated(), want(each(4, 300), 0.0), fine).volts == 0
+}
+
 test "a loose calibration is marked as uncertain" {
   advice = recommend(calibrated(uncertainty: 0.1), want(0, 0.5), fine)
   expect advice.is_reached and not advice.is_certain
@@ -67,6 +74,75 @@ test "the setting is as good as trying every step" (
   expect advice.is_reached == (least <= 0.01)
   if not advice.is_reached {
     expect missed[advice.volts.units / generator.step.units] < least + 1e-9
+  }
+}
+
+fn plain_miss(targets: [Target], depth: F64) -> F64 {
+  errors =
+    targets.map(target => (Bessel.jn([target.order], [depth])[0].powi(2) - target.share).abs())
+  errors.max() else panic("something is wanted")
+}
+
+// A modulator of 0.5 to 3 radians per volt, which is known to within `spread` parts in 5,000.
+data Modulator { strength: u8, spread: u8 }
+
+fn Modulator.calibration(self) -> Calibration {
+  (strength, spread) = (0.5 + F64(@strength) / 100.0, F64(@spread) / 5000.0)
+  Calibration {
+    best: Trial { strength, total: 1.0, misfit: 0.0 },
+    strengths: Range { low: strength * (1.0 - spread), high: strength * (1.0 + spread / 2.0) },
+  }
+}
+
+fn Wish.target(self) -> Target { Target { order: @order % 6, share: F64(@share) / 800.0 } }
+
+test "the setting is the lowest dip within the tolerance" (
+  modulator: Modulator,
+  wish: Wish,
+  step: u8,
+) {
+  (rival, targets) = (modulator.calibration(), [wish.target()])
+  generator = Generator { step: Volts.units((Int(step) + 2) * 1_000_000), limit: 4 }
+  last = generator.last_step()
+  missed = List.filled_by(
+    last + 1,
+    steps => plain_miss(targets, rival.best.strength * F64(generator.step * steps)),
+  )
+  dips = List.filled_by(last + 1, steps => steps).filter(steps => {
+    next = missed[steps..].first_where(miss => miss != missed[steps]) else F64.infinity()
+    (steps == 0 or missed[steps - 1] > missed[steps]) and next > missed[steps]
+  })
+
+  closest = dips.min_by(steps => missed[steps]) else panic("some setting is the closest")
+  expected = dips.first_where(steps => missed[steps] <= 0.01) else closest
+  expect recommend(rival, Division { targets, tolerance: 0.01 }, generator).volts
+    == generator.step * expected
+}
+
+test "a division is only certain if every strength in the range gives it" (
+  modulator: Modulator,
+  first: Wish,
+  second: Wish,
+  tolerance: u8,
+) {
+  rival = modulator.calibration()
+  division = Division {
+    targets: [first.target(), second.target()],
+    tolerance: F64(tolerance) / 1000.0,
+  }
+
+  advice = recommend(rival, division, Generator { step: 0.01, limit: 4 })
+  expect advice.is_reached
+    == (plain_miss(division.targets, rival.best.strength * F64(advice.volts)) <= division.tolerance)
+
+  Range { low, high } = rival.strengths.times(F64(advice.volts))
+  misses_across =
+    List.filled_by(201, i => plain_miss(division.targets, low + (high - low) * F64(i) / 200.0))
+  worst = misses_across.max() else panic("there are 201")
+  if advice.is_certain {
+    expect worst <= division.tolerance
+  } else {
+    expect worst > division.tolerance - 1e-4
   }
 }
 

@@ -1,6 +1,11 @@
 // These tests run the real main, and the real jn, on a simulated machine. Both examples were made
 // from a modulator whose Vpi is 3.4 V.
+import math { pi }
 import server/scenarios { CommandResult, run_command }
+import ./bench { Bench }
+import ./bessel
+import ./calibration
+import ./generator { Volts }
 
 const sweep: Str = embed "../examples/sweep.csv"
 const carrier: Str = embed "../examples/carrier.csv"
@@ -199,5 +204,58 @@ test "a measurement that may not settle it says so" with scenarios {
     expect many.contains("under the floor     up to 5.004\nThis separates 43 of the 45 pairs")
     weak = run_command("carrier --floor 3 --limit 0.001 --step 0.001 --min-vpi 1.2").stdout
     expect weak.contains("No single peak was found")
+  })
+}
+
+// The rows of the table under the line that has `heading`, each as its words.
+fn rows_under(heading: Str, printed: Str) -> List<List<Text>> {
+  lines = printed.lines()
+  start = lines.find_where(line => line.contains(heading)) else return []
+  table_lines = lines[start + 2..]
+  end = table_lines.find_where(line => not line.starts_with("  ")) else table_lines.size
+  table_lines[..end].map(line => line.words().map(word => "{word}"))
+}
+
+// Every voltage that the report tells me to set or to measure at.
+fn recommended(printed: Str) -> List<Volts> {
+  var texts = rows_under("For the wanted division", printed).map(row => row[1])
+  for lead in ["\nSet ", "\nTry ", ") at ", "order 1 at ", "order 2 at "] {
+    if printed.cut_text(lead).1 is some(rest) { texts.push(rest.cut(' ').0) }
+  }
+
+  texts.map(text => Volts.read(text) else panic("{text} isn't a voltage"))
+}
+
+data Session { strength: u8, has_sidebands: Bool, step: u32, limit: u32, percent: u8 }
+
+test "the report has every rival, and only voltages that I can set" (session: Session)
+    with scenarios {
+  set_time_limit(120s)
+  bench = Bench { strength: 0.3 + F64(session.strength) / 120.0 }
+  var rows = "volts,order,height\n"
+  for order in 0..if session.has_sidebands { 3 } else { 1 } {
+    for volts in [0.0, 2.2] { rows.add("{volts},{order},{bench.height(volts, order)}\n") }
+  }
+
+  step = Volts.units(1_000_003 + Int(session.step) / 16)
+  limit = step + Volts.units(Int(session.limit))
+  options = "- --floor 3 --min-vpi 1 --step {step} --limit {limit} --want 0={session.percent % 101}"
+  measured = peaks.parse(rows, Noise { floor: 3.0, background: 1.0, scatter: 0.02 })
+  count = calibration.find(measured, bessel.Range { low: pi / 2200.0, high: pi }).rivals.size
+  with_tool(() => {
+    result = run_command(options, input: rows)
+    expect result.exit_code == 0
+    shown =
+      rows_under(if count == 1 { "One calibration" } else { "{count} calibrations" }, result.stdout)
+    expect shown.size == count
+    expect shown.any(
+      row => (row[2].to_float() else 0.0) <= pi / bench.strength <= (row[4].to_float() else 0.0)
+    )
+    expect rows_under("To tell them apart", result.stdout).size
+      == if count == 1 { 0 } else { count }
+
+    voltages = recommended(result.stdout)
+    expect voltages.size >= if count == 1 { 1 } else { count + 1 }
+    expect voltages.all(volts => 0 <= volts <= limit and volts.units % step.units == 0)
   })
 }
