@@ -133,6 +133,22 @@ test "bad input is refused" with scenarios {
   })
 }
 
+test "a file that isn't UTF-8 is refused" with scenarios {
+  with_tool(() => {
+    scenarios.write_file("latin", concat(["volts,order,height,note\n1,0,50,", [u8(0xb5)], "W\n"]))
+    expect calibrate("latin") == refused("the peaks aren't UTF-8 text")
+  })
+}
+
+// A first sideband never has over 33.86% of the light.
+test "a share may be off by one point, unless --tolerance says otherwise" with scenarios {
+  with_tool(() => {
+    expect calibrate("sweep", "--want 1=34.8").stdout.ends_with("\nSet 2 V.\n")
+    expect calibrate("sweep", "--want 1=34.9").stdout.ends_with("The closest is shown.\n")
+    expect calibrate("sweep", "--want 1=34.9 --tolerance 1.1").stdout.ends_with("\nSet 2 V.\n")
+  })
+}
+
 test "the voltage for a wanted division is printed with the shares that it gives" with scenarios {
   expected = """
     For the wanted division of light:
