@@ -13,6 +13,7 @@ test split_at_ridges {
   [4.0]                          => [(0, 0, 0)]
   [3.0, 2.0, 1.0]                => [(0, 2, 2)]
   [1.0, 1.001, 1.0, 1.001]       => [(0, 0, 3)]
+  [1.0, 1.011, 1.0]              => [(0, 0, 1), (1, 2, 2)]
   [9.0, 1.0, 5.0, 4.0, 2.0, 8.0] => [(0, 1, 2), (2, 4, 5)]
   [1.0, 2.0, 0.0]                => [(0, 0, 1), (1, 2, 2)]
 }
@@ -78,6 +79,17 @@ test "an upper limit rules out the rivals that would exceed it" {
   expect find(bench.measure([2.0], [0, 1]), searched).rivals.size > 5
   expect bench.height(2.0, 4) < bench.noise.floor
   expect find(bench.measure([2.0], [0, 1, 4, 5, 6]), searched).rivals.size == 1
+}
+
+test "a better fit comes first, though it's only slightly better and has the lower Vpi" {
+  // The carrier can't tell the two sides of its null apart, and a rough sideband leans to one.
+  carrier = Bench { strength: 2.6 }.measure([0.0, 1.0], [0])
+  rough = Noise { floor: 3.0, background: 1.0, scatter: 0.05 }
+  sideband = Bench { strength: 2.6 }.measure([0.72], [1])
+  rivals =
+    find(Measurements(carrier.peaks + sideband.peaks, rough), Range { low: 1.0, high: 3.0 }).rivals
+  [first, second] = rivals.map(rival => rival.best) else panic("expected twins")
+  expect first.strength > second.strength and first.misfit + 0.02 < second.misfit < 0.5
 }
 
 test "one peak fits any strength, and is one wide calibration" {
@@ -203,6 +215,23 @@ test "many faint peaks don't make the true strength a poor fit, and a wrong one 
   expect not is_poor_fit(measured, search.trial(measured, 0.9))
   expect is_poor_fit(measured, search.trial(measured, 0.95))
 }
+
+// The allowance for one faint peak with this predicted height, beside `unseen` dark ones.
+fn allowance(predicted: F64, unseen: Int) -> F64 {
+  faint = peaks.Peak { volts: 1.0, order: 5, reading: :seen(20.0) }
+  dark = List.filled(unseen, peaks.Peak { volts: 1.0, order: 20, reading: :under_floor })
+  measured = Measurements([faint] + dark, Noise { floor: 20.0, background: 2.0, scatter: 0.0 })
+  allowance_for_lifts(measured, [predicted] + List.filled(unseen, 0.0))
+}
+
+test "a lifted peak is allowed a little more than it adds on average" {
+  lift = each(0.5, 1.0, 3.0, 5.0)
+  tail = (lift / F64(2).sqrt()).erfc() / 2.0
+  mean_excess = lift * (-lift * lift / 2.0).exp() / (2.0 * pi).sqrt() / tail
+  expect mean_excess <= allowance(20.0 - 2.0 * lift, 1000) <= 1.2 * mean_excess
+}
+
+expect allowance(14.0, 0) == 0.0 and allowance(14.0, 10) == 3.0 and allowance(20.0, 10) == 0.0
 
 test "noise alone seldom makes a poor fit, however near the floor it is" {
   set_time_limit(120s)

@@ -1,3 +1,4 @@
+import ./bench { plain_jn }
 import ./bessel { Bessel }
 import ./search { Trial }
 
@@ -45,6 +46,19 @@ test "a faint share of a high order isn't left at 0 V, where there's none" {
   expect recommend(calibrated(), want(4, 0.009), fine).volts == 2.699
   expect recommend(calibrated(), want(30, 0.009), fine).volts == 28.786
   expect recommend(calibrated(), want(each(4, 300), 0.0), fine).volts == 0
+}
+
+test "the lower of two dips close beside a crest is chosen" {
+  // J_1's crest is at 1.841. The share is met exactly at the higher dip, and nearly at the lower.
+  (depth, volts) = each((1.87, Volts(1.812)), (1.9, Volts(1.782)))
+  expect recommend(calibrated(), want(1, plain_jn(1, depth).powi(2)), fine).volts == volts
+}
+
+test "a dip is found on either side of the seam between two blocks of the scan" {
+  steps = each(block_size - 2..block_size + 3)
+  generator = Generator { step: 0.01, limit: 50 }
+  division = want(11, plain_jn(11, F64(steps) / 100.0).powi(2))
+  expect recommend(calibrated(), division, generator).volts == generator.step * steps
 }
 
 test "a loose calibration is marked as uncertain" {

@@ -25,6 +25,24 @@ test "the search closes in on the true strength, however precise the peaks are" 
   expect trials.size < 1000
 }
 
+test "the heights are the ones that the bench would give" {
+  bench = Bench { strength: 1.2345, total: 700.0 }
+  measured = bench.measure([1.0, 3.0], [0, 1, 2])
+  predicted = heights(measured, Trial { strength: 1.2345, total: 700.0, misfit: 0.0 })
+  for i, peak in measured.peaks {
+    expect predicted[i].is_near(bench.height(peak.volts, peak.order), 1e-9)
+  }
+}
+
+test "a wide stretch that fits well is tried at least every 0.005 radians" {
+  measured = Bench { strength: 0.6 }.measure([2.0], [1])
+  trials = profile(measured, Range { low: 0.1, high: 1.8 })
+  expect trials[0].strength == 0.1 and trials[trials.size - 1].strength == 1.8
+  for i in 1..trials.size {
+    expect 0.0 < (trials[i].strength - trials[i - 1].strength) * 2.0 <= 0.005
+  }
+}
+
 test "no strength inside a cell fits better than the cell's bound" (seed: u8, hundredths: u8) {
   bench = Bench { strength: 0.1 + F64(hundredths) / 100.0, seed: Int(seed) }
   measured = bench.measure([0.0, 1.0, 2.5], [0, 1, 3])
