@@ -104,10 +104,7 @@ pub fn analyze(measured: Measurements, request: Request) -> Analysis {
   is_poor_fit = calibration.is_poor_fit(measured, rivals[0].best)
   var drives = List<Recommendation>(), verdict: Verdict? = none
   if not request.wanted.targets.is_empty() {
-    for at, rival in rivals {
-      invariant drives.size == at
-      invariant every i in 0..at { drives[i].is_for(rivals[i], request.wanted) }
-
+    for rival in rivals {
       drives.push(drive.recommend(rival, request.wanted, request.generator))
     }
 

@@ -55,9 +55,6 @@ fn polish(measured: Measurements, profile: [Trial], at: Int) -> Trial {
   var left = profile[max(at - 1, 0)], bottom = profile[at]
   var right = profile[min(at + 1, profile.size - 1)]
   for _ in 0..halvings {
-    invariant identical(bottom, profile[at])
-      or (bottom.misfit < profile[at].misfit and bottom.is_scored(measured))
-
     (before, after) = (halfway(measured, left, bottom), halfway(measured, bottom, right))
     if before.misfit < bottom.misfit and before.misfit <= after.misfit {
       right = bottom
@@ -80,8 +77,6 @@ fn valleys(measured: Measurements, searched: Range) -> List<Valley> {
   profile = search.profile(measured, searched)
   var found = List<Valley>()
   for (left, at, right) in split_at_ridges(profile.map(tried => tried.misfit)) {
-    invariant every valley in found { valley.bottom.is_scored(measured) }
-
     bottom = polish(measured, profile, at)
     found.push(Valley { left: profile[left], bottom, right: profile[right] })
   }

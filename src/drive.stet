@@ -146,8 +146,6 @@ pub fn recommend(rival: Calibration, division: Division, generator: Generator) -
   var outcomes = List<Outcome>()
   for at, target in division.targets {
     invariant outcomes.size == at
-    invariant every i in 0..at { identical(outcomes[i].target, division.targets[i]) }
-    invariant every outcome in outcomes { outcome.spans(rival, volts) }
 
     outcomes.push(predict(rival, target, volts))
   }

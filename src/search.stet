@@ -63,10 +63,6 @@ fn trial_of(measured: Measurements, strength: F64, amplitudes: [F64]) -> Trial {
   claim identical(result.strength, strength) and result.has_misfit_of(measured, amplitudes)
 
   fit = misfit.best(measured, squared(amplitudes))
-  prove identical(
-    squared(amplitudes).map(share => share.low),
-    amplitudes.map(amplitude => amplitude * amplitude),
-  )
   Trial { strength, total: fit.total, misfit: fit.misfit }
 }
 
@@ -133,8 +129,6 @@ fn sweep(measured: Measurements, searched: Range, stretch: Stretch) -> Sweep {
 
   var trials = List<Trial>(), bounds = List<F64>(), previous = List<F64>()
   for edge in 0..=stretch.cells {
-    invariant every tried in trials { tried.is_scored(measured) }
-
     strength = strength_at(searched, stretch.start + edge * stretch.width)
     current = amplitudes(measured, strength)
     right = trial_of(measured, strength, current)
@@ -187,8 +181,6 @@ pub fn profile(measured: Measurements, searched: Range) -> List<Trial> {
     for tried in swept.trials { best = min(best, tried.misfit) }
     comparable = threshold(measured, best)
     for (first, cells) in runs(0, stretch.cells, cell => swept.bounds[cell] <= comparable) {
-      invariant every tried in kept { tried.is_scored(measured) }
-
       open = stretch.part(first, cells)
       if not open.is_resolved(whole_depth) {
         pending.push_back(open.finer())

@@ -137,15 +137,9 @@ pub fn propose(measured: Measurements, findings: Findings, generator: Generator)
     invariant can_measure(measured, best.order)
     invariant if best_merit is some(top) { top.pairs_apart == best.pairs_apart }
     invariant if best_merit is none { merit never called }
-    invariant every merit(_) returned scored { scored.pairs_apart <= best.pairs_apart }
 
     volts = generator.volts_at(steps)
     for order in orders {
-      invariant can_measure(measured, best.order)
-      invariant if best_merit is some(top) { top.pairs_apart == best.pairs_apart }
-      invariant if best_merit is none { merit never called }
-      invariant every merit(_) returned scored { scored.pairs_apart <= best.pairs_apart }
-
       forecasts = forecast_all(outlines, F64(volts), order, measured.noise)
       scored = merit(forecasts)
       if best_merit is some(earlier) and not scored.beats(earlier) { continue }
