@@ -53,16 +53,23 @@ It exits with 1 if no calibration fits within the noise, 2 for bad input and 3 i
 
 ## What's proved
 
-- Every voltage that the analysis recommends, to drive or to measure at, is a whole number of the generator's steps from 0 up to the limit, whatever `jn` returns. Printing it is only tested.
-- A height below the floor is kept only as "under the floor". Its error is zero for a prediction at or below the floor, and positive above it. Adding those errors into the fit is only tested.
-- Of the dips that the search found, each one within the chi-square threshold becomes a calibration. Finding the dips, setting the threshold, and sorting and printing the calibrations are only tested.
-- An analysis has a measurement to make whenever it has rivals, and as many drive voltages as calibrations whenever a division is wanted.
+These hold whatever `jn` returns, for any run that finishes.
+
+- **Voltages.** Every voltage that the analysis recommends, to drive or to measure at, is a whole number of the generator's steps from 0 up to the limit. Writing out its digits is only tested.
+- **The noise floor.** Each row of the file becomes a peak, and one below the floor keeps no height. In each calibration's chi-square, such a peak counts only if that calibration predicts it above the floor, and then by the excess. Reading the CSV, each height's standard deviation and choosing the best total height are only tested.
+- **Rivals.** Of the dips that the search found, each one whose chi-square is within 9 of the best becomes a calibration, and gets a row for the report's table. Finding the dips and their ranges, widening that margin, the order of the rows, their figures and laying out the table are only tested.
+- **"Set".** A voltage is only called settled if the fit wasn't judged poor, it's the voltage of every calibration, and each wanted share's bounds over each calibration's whole range are within the tolerance. That those bounds hold the true share, and the wording of the verdict, are only tested.
+- **Warnings.** If the fit is judged poor, the report has the warning, and the exit code that goes with the report is 1. A division is called out of reach exactly when no calibration's voltage gives it by the predicted shares, and the report has that verdict. Judging the fit, predicting the shares and finding the best voltage are only tested.
+- **The next measurement.** There's one whenever there are rivals, and it's of order 0, 1, 2 or one in the file. No peak that was tried separates more pairs. That all of the right peaks are tried, the forecasts and the count of pairs are only tested.
+- **Options.** The floor, noise, scatter, limit, step, wanted shares, tolerance and range of Vpi are passed to the analysis as they were parsed, and the report of that analysis is what's printed. Parsing the command line, turning the range of Vpi into strengths to search, and exiting are only tested.
 
 ## What's tested or checked
 
 - `jn` is compared with Bessel's integral. It runs in a sandbox, and each answer is checked at run time to be from -1 to 1.
-- The calibrations are compared with a plain scan on noisy simulated peaks, and the drive voltage with trying every step.
-- Making the proposed measurement leaves only the true calibration, in a case with three rivals.
-- The warnings about a poor fit, a loose calibration and a division that can't be had are tested on examples.
+- The calibrations are compared with a plain scan on noisy simulated peaks.
+- The drive voltage is compared with trying every step, and "met" with a scan across the calibration's range.
+- The proposed measurement is compared with trying every step and order, on generators of up to 400 steps. Making it leaves only the true calibration, in a case with three rivals. Its forecasts come from five strengths in each range, so they're close estimates and not strict bounds.
+- Simulated noise seldom makes a poor fit, and listing unseen peaks doesn't hide one.
+- The printed report is read back on generated input, for every rival and for voltages that the generator can give. Its cautions and the refusals of bad input are tested on examples.
 
 All the test data is simulated. Tens of peaks take hundredths of a second, and 10,000 take a few seconds.
