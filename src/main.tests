@@ -66,6 +66,17 @@ test "the carrier alone leaves rivals, which are all shown" with scenarios {
   })
 }
 
+// The carrier's null is either between the two voltages or above them, and both fit exactly.
+test "two readings beside the carrier's null leave both of their rivals" with scenarios {
+  rows = "volts,order,height\n2.764,0,0.000301\n2.766,0,0.0001275\n"
+  with_tool(() => {
+    result =
+      run_command("- --floor 1e-5 --limit 5 --step 0.001 --min-vpi 2 --want 0=0", input: rows)
+    expect rows_under("2 calibrations", result.stdout).map(row => row[1]) == ["3.61830", "3.612390"]
+    expect result.stdout.ends_with("settle that first.\n")
+  })
+}
+
 test "the number written for a peak under the floor changes nothing" with scenarios {
   with_tool(() => {
     reports =
