@@ -168,6 +168,39 @@ test "the calibrations cover just what a plain scan accepts" (plan: Plan, seed: 
   }
 }
 
+// Two readings of one order at close voltages, near one of its nulls. The null is from a
+// five-hundredth of their gap to two gaps away from their midpoint, on either side.
+data Hunt { null: u8, closeness: u8, distance: u8, is_above: Bool, is_precise: Bool }
+
+const nulls: List<(Order, F64)> = [(0, first_null), (0, 5.5200781), (1, 3.831706), (2, 5.1356223)]
+
+fn Hunt.finds_the_truth(self) -> Bool {
+  (order, null) = nulls[@null % nulls.size]
+  gap = 0.0001 * F64(2).powi(@closeness % 10)
+  distance = gap * F64(2).pow(F64(@distance) / 25.5 - 9.0)
+  floor = 10.0 * gap * gap
+  bench = Bench {
+    strength: null / (1.0 + if @is_above { distance } else { -distance }),
+    noise: Noise {
+      floor,
+      background: floor / 3.0,
+      scatter: if @is_precise { 0.001 } else { 0.02 },
+    },
+  }
+
+  measured = bench.measure([1.0 - gap / 2.0, 1.0 + gap / 2.0], [order])
+  covers(find(measured, searched).rivals, bench.strength)
+}
+
+test "a strength that fits exactly is found, however close the voltages and a null are" (
+  hunt: Hunt,
+) {
+  set_time_limit(120s)
+  for shift in 0..8 {
+    expect Hunt { ..hunt, distance: hunt.distance +% u8(32 * shift) }.finds_the_truth()
+  }
+}
+
 test "a peak under the floor counts only against the fits that predict a taller one" (
   seed: u8,
   order: u8,
