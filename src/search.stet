@@ -20,6 +20,9 @@ const last_position = 1 << 44
 const min_cells = 64
 const max_cell_depth = 0.005
 
+// A peak is steady across a cell if its amplitude changes by no more than this part of itself.
+const steady_change = 0.1
+
 pub data Trial { strength: F64, total: F64, misfit: F64 }
 
 fn amplitudes(measured: Measurements, strength: F64) -> List<F64> {
@@ -122,12 +125,25 @@ fn strength_at(searched: Range, position: Int) -> F64 {
 }
 
 // Cell i lies between trials i and i + 1, and no strength in it has a misfit under bounds[i].
-data Sweep { trials: List<Trial>, bounds: List<F64> }
+data Sweep { trials: List<Trial>, bounds: List<F64>, is_steady: List<Bool> }
+
+// Whether every peak that counts is steady between two sets of amplitudes. An unseen peak only
+// counts if `total` would lift it over the floor.
+fn are_steady(measured: Measurements, first: [F64], second: [F64], total: F64) -> Bool {
+  for i, peak in measured.peaks {
+    (least, most) = (min(first[i].abs(), second[i].abs()), max(first[i].abs(), second[i].abs()))
+    counts = peak.reading is :seen(_) or total * most * most > measured.noise.floor
+    if counts and (second[i] - first[i]).abs() > steady_change * least { return false }
+  }
+
+  true
+}
 
 fn sweep(measured: Measurements, searched: Range, stretch: Stretch) -> Sweep {
   claim every tried in result.trials { tried.is_scored(measured) }
 
-  var trials = List<Trial>(), bounds = List<F64>(), previous = List<F64>()
+  var trials = List<Trial>(), bounds = List<F64>(), is_steady = List<Bool>()
+  var previous = List<F64>()
   for edge in 0..=stretch.cells {
     strength = strength_at(searched, stretch.start + edge * stretch.width)
     current = amplitudes(measured, strength)
@@ -140,13 +156,14 @@ fn sweep(measured: Measurements, searched: Range, stretch: Stretch) -> Sweep {
 
       // Counting the edges means that rounding can't drop the cell beside the best trial.
       bounds.push(min(misfit.best(measured, shares).misfit, min(left.misfit, right.misfit)))
+      is_steady.push(are_steady(measured, previous, current, max(left.total, right.total)))
     }
 
     trials.push(right)
     previous = current
   }
 
-  Sweep { trials, bounds }
+  Sweep { trials, bounds, is_steady }
 }
 
 // Whether a cell may hold a fit that's much better than those at its edges.
@@ -189,11 +206,18 @@ pub fn profile(measured: Measurements, searched: Range) -> List<Trial> {
 
       kept.extend(swept.trials[first..first + cells + 1])
 
-      // A dip beside a Bessel function's null can be far narrower than the stretch around it. But a
-      // long run of doubtful cells is just a loose bound, and chasing that might never end.
+      // A dip beside a Bessel function's null can be far narrower than the stretch around it.
       for (from, count) in runs(first, first + cells, cell => swept.may_hide_dip(cell)) {
         doubtful = stretch.part(from, count)
-        if not doubtful.is_resolved(whole_depth) { pending.push_back(doubtful.finer()) }
+        if not doubtful.is_resolved(whole_depth) {
+          pending.push_back(doubtful.finer())
+        } else if doubtful.width > 1 {
+          // A long run of doubtful cells is a loose bound, and chasing all of it might never end.
+          // Where the peaks are steady the misfit is smooth, so a dip shows in the trials anyway.
+          for (start, length) in runs(from, from + count, cell => not swept.is_steady[cell]) {
+            pending.push_back(stretch.part(start, length).finer())
+          }
+        }
       }
     }
   }

@@ -1,5 +1,5 @@
 import ./bench { Bench }
-import ./peaks { Noise }
+import ./peaks { Noise, Peak }
 
 const searched = Range { low: 0.01, high: 10.0 }
 
@@ -59,4 +59,11 @@ test "a narrow dip is found though every coarse trial fits equally badly" {
   noise = Noise { floor: 1e-8, background: 3e-9, scatter: 0.02 }
   measured = Bench { strength: 2.4047, noise }.measure([0.0, 1.0], [0])
   expect lowest(profile(measured, Range { low: 0.01, high: 4.0 })).misfit < 0.1
+}
+
+// Every strength fits these alike, which the bound can't show until its cells are absurdly narrow.
+test "two readings of one peak that disagree slightly aren't chased without end" {
+  noise = Noise { floor: 1e-6, background: 1e-7, scatter: 0.0 }
+  readings = [100.0, 100.00001].map(height => Peak { volts: 1.0, order: 1, reading: :seen(height) })
+  expect profile(Measurements(readings, noise), searched).size < 10_000
 }
