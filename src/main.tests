@@ -225,6 +225,27 @@ test "the proposed measurement settles the calibration" with scenarios {
   })
 }
 
+// The first has the default range of Vpi, which starts higher once a higher voltage is in the file.
+// The second has a range that can't be searched far above the file's top voltage.
+test "the same command finds the true calibration once the proposed peak is added" with scenarios {
+  (vpi, rows, options) = each(
+    (0.432, "3.08,1,4.5\n3.08,2,24.6\n0.13,1,176.8\n", ""),
+    (1.375, "0,0,1000\n1,0,4\n0.05,0,995\n0.2,0,890\n", "--scatter 5 --min-vpi 0.001"),
+  )
+
+  command = "- --floor 3 --limit 10 --step 0.01 {options}".trim()
+  with_tool(() => {
+    first = run_command(command, input: "volts,order,height\n{rows}").stdout
+    [volts] = recommended(first) else panic("expected a proposal")
+    order = [0, 1, 2].first_where(n => first.contains("order {n}")) else panic("expected an order")
+    height = Bench { strength: pi / vpi }.height(F64(volts), order)
+    second = run_command(command, input: "volts,order,height\n{rows}{volts},{order},{height}\n")
+    expect second.exit_code == 0
+    [only] = rows_under("One calibration", second.stdout) else panic("expected one calibration")
+    expect only[1].to_float() is some(found) and found.is_near(vpi, 0.002)
+  })
+}
+
 test "a measurement that may not settle it says so" with scenarios {
   with_tool(() => {
     many = calibrate("carrier").stdout
