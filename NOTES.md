@@ -31,7 +31,9 @@
 - The report says "Set" only if the fit isn't poor, and one voltage meets the division over the whole
   range of every calibration.
 - The separating measurement is of order 0, 1, 2 or one in the file, and may be at 0 V. The voltages
-  that are tried for it run up to the limit, and are one step or at most 0.5% apart.
+  that are tried for it are one step or at most 0.5% apart. They run up to the limit, but stop where
+  adding the peak would take a rival out of the next run's search: at ten times the lowest rival's
+  Vpi, or with `--min-vpi`, at a depth of 10,000 rad for that Vpi.
 - `--limit` and `--step` have at most 9 decimal places, and steps are counted from 0 V. Measured
   voltages may be above the limit or between steps.
 - To keep the arithmetic finite, orders go up to 10,000, depths are searched up to 10,000 rad, and

@@ -27,13 +27,24 @@ pub table BadRange | message: Str {
   too_deep         | "--min-vpi is so low that the top voltage would modulate by over 10000 rad"
 }
 
+// By default, the search goes down to a Vpi that's this many times below the top voltage.
+const default_reach = 10.0
+
 fn strengths_to_search(request: Request, top_volts: F64) -> Range {
-  min_vpi: F64 = request.min_vpi else (top_volts / 10.0)
+  min_vpi: F64 = request.min_vpi else (top_volts / default_reach)
   max_vpi: F64 = request.max_vpi else (top_volts * 1000.0)
   searched = Range { low: invert(max_vpi), high: invert(min_vpi) }
   if searched.low >= searched.high { fail BadRange.empty }
   if searched.high * top_volts > max_depth { fail BadRange.too_deep }
   searched
+}
+
+// The highest voltage that can be added to the file, if the same request is still to search every
+// rival's range. Above it, the default range would leave one out, or a given one would be refused.
+fn highest_to_add(request: Request, rivals: [Calibration]) -> F64 {
+  if request.min_vpi is some(min_vpi) { return max_depth / invert(min_vpi) }
+  strongest = rivals.map(rival => rival.strengths.high).max() else panic("there's a rival")
+  default_reach * invert(strongest)
 }
 
 pub fn analyze(measured: Measurements, request: Request) -> Analysis {
@@ -96,7 +107,7 @@ pub fn analyze(measured: Measurements, request: Request) -> Analysis {
   findings = calibration.find(measured, searched)
   rivals = findings.rivals
   proposal: Proposal? = if rivals.size > 1 {
-    separation.propose(measured, findings, request.generator)
+    separation.propose(measured, findings, request.generator.up_to(highest_to_add(request, rivals)))
   } else {
     none
   }

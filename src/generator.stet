@@ -25,9 +25,21 @@ pub fn Generator.volts_at(self, steps: Int) -> Volts {
   @step * steps
 }
 
+// The same generator, with its limit lowered to `volts` if it's above that.
+pub fn Generator.up_to(self, volts: F64) -> Generator {
+  claim result.step == @step and result.limit <= @limit
+
+  Generator { step: @step, limit: Volts.units((volts * 1e9).to_int_clamped(1, @limit.units)) }
+}
+
 test "the limit itself can be reached, and nothing above it" {
   generator = Generator { step: 0.1, limit: each(0.3, 0.399999999) }
   expect generator.volts_at(generator.last_step()) == 0.3
 }
 
 expect Generator { step: 2, limit: 1 }.last_step() == 0
+
+test "a limit is only ever lowered" {
+  (volts, limit) = each((2.5, Volts(2.5)), (1e30, Volts(5)))
+  expect Generator { step: 0.1, limit: 5 }.up_to(volts) == Generator { step: 0.1, limit }
+}
