@@ -160,6 +160,14 @@ test "a share may be off by one point, unless --tolerance says otherwise" with s
   })
 }
 
+// The carrier passes -48 dB on both sides of its null, and only the higher side has a step near it.
+test "a faint share isn't called out of reach when a step beside the null gives it" with scenarios {
+  options = "--floor 3 --limit {each(5, 10)} --step 0.005 --want 0=0.0015 --tolerance 0.0003"
+  with_tool(() => {
+    expect run_command("sweep {options}").stdout.contains("\nTry 2.615 V")
+  })
+}
+
 test "the voltage for a wanted division is printed with the shares that it gives" with scenarios {
   expected = """
     For the wanted division of light:
