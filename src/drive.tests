@@ -133,6 +133,34 @@ test "the setting is the lowest dip within the tolerance" (
     == generator.step * expected
 }
 
+// Nulls and crests, each as its order and depth. A share near one is passed twice in a short span.
+const turns: List<(Order, F64)> = [(0, 2.4048), (0, 3.8317), (1, 1.8412), (1, 3.8317), (2, 3.0542)]
+
+data FineWish { turn: u8, has_second: Bool, step: u8, places: u8 }
+
+test "no step that gives the division is passed over, however tight the tolerance" (
+  wish: FineWish,
+) {
+  set_time_limit(120s)
+  (order, turn) = turns[wish.turn % turns.size]
+  generator = Generator { step: Volts.units((Int(wish.step) + 50) * 20_000), limit: 6 }
+  tolerance = if wish.places % 8 == 0 { 0.0 } else { F64(10).powi(-2 - Int(wish.places % 8)) }
+  every_step = List.filled_by(generator.last_step() + 1, steps => steps)
+  for place in -6..=6 {
+    orders: List<Order> = if wish.has_second { [order, 8] } else { [order] }
+    depth = turn + F64(place) * 0.0031
+    targets = orders.map(n => Target { order: n, share: plain_jn(n, depth).powi(2) })
+    missed = misses(targets, F64(generator.step), every_step)
+    advice = recommend(calibrated(), Division { targets, tolerance }, generator)
+    chosen = advice.volts.units / generator.step.units
+    if missed.find_where(miss => miss <= tolerance) is some(first) {
+      expect advice.is_reached and missed[first..chosen + 1].all(miss => miss <= tolerance)
+    } else {
+      expect not advice.is_reached and missed.all(miss => missed[chosen] <= miss + 1e-12)
+    }
+  }
+}
+
 test "a division is only certain if every strength in the range gives it" (
   modulator: Modulator,
   first: Wish,
