@@ -27,7 +27,8 @@
 - A fit is poor if noise 10% above the stated one would give its chi-square less than once in 1,000.
   That allows for faint peaks that noise lifted over the floor, but unseen peaks alone excuse nothing.
 - The drive voltage is at the lowest dip in the error that's within `--tolerance`, or else the
-  closest of all. With several `--want`s, the error is the largest of theirs.
+  closest of all. With several `--want`s, the error is the largest of theirs. Of two dips that are
+  very close, with every step between them within `--tolerance`, it may be at either.
 - The report says "Set" only if the fit isn't poor, and one voltage meets the division over the whole
   range of every calibration.
 - The separating measurement is of order 0, 1, 2 or one in the file, and may be at 0 V. The voltages

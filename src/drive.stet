@@ -1,11 +1,14 @@
 // Chooses the generator setting that gives a wanted division of the light.
-import ./bessel { Order, Range, max_depth }
+import ./bessel { Bessel, Order, Range, max_depth }
 import ./calibration { Calibration }
 import ./generator { Generator, Volts }
 
-// The scan looks at a setting every so many radians, and at so many in each call to C.
+// A scan looks at a setting at least every so many radians, and at so many in each call to C.
 const scan_depth = 0.01
-const block_size = 1024
+const block_size = 64
+
+// Misses that differ by no more than this are alike, so that rounding doesn't make a dip.
+const rounding = 1e-12
 
 // Shares and the tolerance are fractions of all the light.
 pub data Target { order: Order, share: F64 }
@@ -34,6 +37,42 @@ fn misses(targets: [Target], depth_per_step: F64, settings: [Int]) -> List<F64> 
   worst
 }
 
+// For each gap between two of these settings, a miss that no setting in it can beat.
+fn least_misses(targets: [Target], depth_per_step: F64, settings: [Int]) -> List<F64> {
+  depths = settings.map(steps => depth_per_step * F64(steps))
+  var least = List.filled(settings.size - 1, 0.0)
+  for target in targets {
+    amplitudes = Bessel.jn(List.filled(depths.size, target.order), depths)
+    for i, edit miss in least {
+      shares = bessel.share_between(amplitudes[i], amplitudes[i + 1], depths[i + 1] - depths[i])
+      miss = max(miss, max(shares.low - target.share, target.share - shares.high))
+    }
+  }
+
+  least
+}
+
+// The first setting from `low` to `high` that misses by at most `allowed`. Settings are only
+// skipped if a bound rules them out, since a scan would step over a narrow dip.
+fn first_within(targets: [Target], depth_per_step: F64, allowed: F64, low: Int, high: Int) -> Int? {
+  require 0 <= low <= high
+  claim if result is some(steps) { low <= steps <= high }
+
+  if high - low <= 32 {
+    settings = List.filled_by(high - low + 1, i => low + i)
+    return low + try misses(targets, depth_per_step, settings).find_where(miss => miss <= allowed)
+  }
+
+  edges = List.filled_by(33, i => if i == 32 { high } else { low + i * ((high - low) / 32) })
+  for i, least in least_misses(targets, depth_per_step, edges) {
+    if least > allowed { continue }
+    found = first_within(targets, depth_per_step, allowed, edges[i], edges[i + 1])
+    if found is not none { return found }
+  }
+
+  none
+}
+
 data Candidate { steps: Int, miss: F64 }
 
 // Closes in on the bottom of a dip that lies from `first` to `last` steps.
@@ -60,33 +99,52 @@ fn around(steps: Int, stride: Int, low: Int, high: Int) -> (Int, Int) {
   (steps - min(stride, steps - low), steps + min(stride, high - steps))
 }
 
+// Follows the miss down from the setting `first` to its next dip. The strides start at one step, so
+// that a narrow dip close by isn't stepped over.
+fn next_dip(targets: [Target], depth_per_step: F64, first: Int, last: Int) -> Candidate {
+  require 0 <= first <= last
+  claim first <= result.steps <= last
+
+  widest = (scan_depth / depth_per_step).to_int_clamped(1, max(last, 1))
+  var lowest = Candidate { steps: first, miss: F64.infinity() }, start = first, stride = 1
+  loop {
+    strides = min((last - start) / stride, block_size)
+    settings = List.filled_by(strides + 1, i => start + i * stride)
+    var has_risen = false
+    for i, miss in misses(targets, depth_per_step, settings) {
+      if miss < lowest.miss { lowest = Candidate { steps: settings[i], miss } }
+      has_risen = miss > lowest.miss + rounding
+      if has_risen { break }
+    }
+
+    if has_risen or strides < block_size { break }
+    start = settings[strides]
+    stride = min(2 * stride, widest)
+  }
+
+  (low, high) = around(lowest.steps, stride, first, last)
+  dip = bottom_of_dip(targets, depth_per_step, low, high)
+  if dip.miss <= lowest.miss { dip } else { lowest }
+}
+
 // A division comes round again at deeper modulation, where an error in the calibration matters
 // more. So this returns the first dip that's within the tolerance, or else the closest of all.
 fn best_steps(division: Division, depth_per_step: F64, last_step: Int) -> Int {
   require last_step >= 0
   claim 0 <= result <= last_step
 
+  targets = division.targets
   last = (max_depth / depth_per_step).to_int_clamped(0, last_step)
-  stride = (scan_depth / depth_per_step).to_int_clamped(1, max(last, 1))
-  last_point = last / stride
-  var closest = Candidate { steps: 0, miss: F64.infinity() }, foot: Int? = none
-  for start in 0..=last_point by block_size {
-    // A block overlaps the next by a point at each end. The scan's own ends are repeated.
-    points = List.filled_by(block_size + 2, i => (start + i - 1).clamp(0, last_point))
-    missed = misses(division.targets, depth_per_step, points.map(point => point * stride))
-    for i in 1..=min(block_size, last_point - start + 1) {
-      // Rounding makes the miss level while a share is tiny, so a fall is only a dip once it rises.
-      if points[i] == 0 or missed[i] < missed[i - 1] { foot = points[i] }
-      if points[i] < last_point and missed[i + 1] <= missed[i] { continue }
-      point = foot.take() else continue
-      (low, high) = around(point * stride, stride, 0, last)
-      dip = bottom_of_dip(division.targets, depth_per_step, low, high)
-      if dip.miss <= division.tolerance { return dip.steps }
-      if dip.miss < closest.miss { closest = dip }
-    }
+  if first_within(targets, depth_per_step, division.tolerance, 0, last) is some(first) {
+    return next_dip(targets, depth_per_step, first, last).steps
   }
 
-  closest.steps
+  var start = 0
+  loop {
+    closest = next_dip(targets, depth_per_step, start, last)
+    closer = first_within(targets, depth_per_step, closest.miss - rounding, start, last)
+    start = closer else return closest.steps
+  }
 }
 
 fn Division.accepts(self, target: Target, share: F64) -> Bool {
