@@ -8,6 +8,14 @@
 - **What is a "division of light"?** It's taken as the percentage of all the light in each named peak.
 - **What is "comparably well"?** It's taken as a chi-square within 9 (three standard deviations) of
   the best. The margin grows when the peaks scatter more than their stated noise.
+- **Is `--scatter` ever above 10%?** It's taken as a percentage of the measured height, which trusts
+  low readings too much. Good simulated sweeps were called poor 2% of the time at 20%, and 12% of
+  the time at 30%. The alternative is a percentage of the predicted height.
+- **Which Vpi stands for a range that fits equally well throughout?** An unseen peak can leave one,
+  and its highest Vpi is taken. So a carrier that's under a floor of 0.3% at 2.6 V gets "Try 2.72 V"
+  for its null. The alternative is the middle of the range, which would give about 2.6 V.
+- **Do `--min-vpi` and `--max-vpi` say what you know?** They're taken so: a range that they cut off
+  gets a caution, but can still end in "Set". The alternative is to say only "Try".
 
 ## Rules that must always hold
 1. I'm never told to set a voltage above my equipment's limit.

@@ -66,10 +66,10 @@ These hold whatever `jn` returns, for any run that finishes.
 ## What's tested or checked
 
 - `jn` is compared with Bessel's integral. It runs in a sandbox, and each answer is checked at run time to be from -1 to 1.
-- The calibrations are compared with a plain scan on noisy simulated peaks.
-- The drive voltage is compared with trying every step, and "met" with a scan across the calibration's range.
-- The proposed measurement is compared with trying every step and order, on generators of up to 400 steps. Making it leaves only the true calibration, in a case with three rivals. Its forecasts come from five strengths in each range, so they're close estimates and not strict bounds.
-- Simulated noise seldom makes a poor fit, and listing unseen peaks doesn't hide one.
+- The calibrations are compared with a plain scan on noisy simulated peaks. An exact fit has to be found beside a peak's null, with voltages as little as 0.01% apart.
+- The drive voltage is compared with trying every step, at tolerances down to 0, and "met" with a scan across the calibration's range.
+- The proposed measurement is compared with trying every step and order, on generators of up to 400 steps. Making it leaves only the true calibration, in a case with three rivals, and it never takes a rival out of the next run's search. Its forecasts come from five strengths in each range, so they're close estimates and not strict bounds.
+- Simulated noise seldom makes a poor fit at the default `--scatter`, and listing unseen peaks doesn't hide one.
 - The printed report is read back on generated input, for every rival and for voltages that the generator can give. Its cautions and the refusals of bad input are tested on examples.
 
-All the test data is simulated. Tens of peaks take hundredths of a second, and 10,000 take a few seconds.
+All the test data is simulated. Tens of peaks take hundredths of a second, and a sweep of 10,000 takes a few seconds. Hundreds of different orders, or thousands of repeats that leave Vpi open, can take half a minute or more.
