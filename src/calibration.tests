@@ -199,6 +199,78 @@ test "a strength that fits exactly is found, however close the voltages and a nu
   expect hunt.finds_the_truth()
 }
 
+// One peak that's read once or several times, and another that has vanished at 1 V. The search may
+// end on either side of the null, and inside the stretch that hides the peak.
+data Vanishing {
+  null: u8,
+  is_beside_sideband: Bool,  // Otherwise the peak that's seen is the carrier at 0 V.
+  repeats: u8,
+  faintness: u8,
+  precision: u8,
+  below: u8,
+  above: u8,
+}
+
+fn Vanishing.measure(self) -> Measurements {
+  (order, _) = nulls[@null % nulls.size]
+  floor = 20.0 * F64(10).pow(-F64(@faintness) / 50.0)
+  (background, scatter) =
+    [(floor / 3.0, 0.02), (floor / 3.0, 0.0), (1.0, 0.02), (floor / 1e4, 0.0)][@precision % 4]
+  noise = Noise { floor, background, scatter }
+  (volts, seen): (F64, Order) = if @is_beside_sideband { (1.0, order + 1) } else { (0.0, 0) }
+  readings = List.filled_by(1 + Int(@repeats % 4), i => {
+    peaks.Peak { volts, order: seen, reading: :seen(987.6 + 0.7 * F64(i) * noise.deviation(987.6)) }
+  })
+
+  Measurements(readings + [peaks.Peak { volts: 1.0, order, reading: :under_floor }], noise)
+}
+
+// Whether the last peak is under the floor when the others, which are all one peak, fit their best.
+// All such strengths have the same misfit, and no other does as well.
+fn hides_last_peak(measured: Measurements, strength: F64) -> Bool {
+  (seen, unseen) = (measured.peaks[0], measured.peaks[measured.peaks.size - 1])
+  var sum = 0.0, weights = 0.0
+  for peak in measured.peaks {
+    if peak.reading is :seen(height) {
+      sum += height / measured.noise.deviation(height).powi(2)
+      weights += 1.0 / measured.noise.deviation(height).powi(2)
+    }
+  }
+
+  amplitudes =
+    Bessel.jn([seen.order, unseen.order], [strength * seen.volts, strength * unseen.volts])
+  sum / weights * (amplitudes[1] / amplitudes[0]).powi(2) <= measured.noise.floor
+}
+
+// The last strength that hides that peak, on the way from its null to the end of the search.
+fn last_hiding(measured: Measurements, null: F64, end: F64) -> F64 {
+  var inside = null, outside = end
+  for _ in 0..60 {
+    strength = (inside + outside) / 2.0
+    if hides_last_peak(measured, strength) { inside = strength } else { outside = strength }
+  }
+
+  inside
+}
+
+test "a stretch that fits equally well gives its middle, which fits as well as the rest of it" (
+  vanishing: Vanishing,
+) {
+  set_time_limit(120s)
+  measured = vanishing.measure()
+  (_, null) = nulls[vanishing.null % nulls.size]
+  tried = Range {
+    low: null - 0.7 * F64(2).pow(-F64(vanishing.below) / 30.0),
+    high: null + 0.6 * F64(2).pow(-F64(vanishing.above) / 30.0),
+  }
+
+  (low, high) = (last_hiding(measured, null, tried.low), last_hiding(measured, null, tried.high))
+  [only] = find(measured, tried).rivals else panic("expected one calibration")
+  expect only.best.strength.is_near((low + high) / 2.0, 1e-4 * (high - low))
+  expect only.best == search.trial(measured, only.best.strength)
+  expect only.best.misfit.is_near(search.trial(measured, null).misfit, 1e-5)
+}
+
 test "a peak under the floor counts only against the fits that predict a taller one" (
   seed: u8,
   order: u8,
