@@ -11,9 +11,6 @@
 - **Is `--scatter` ever above 10%?** It's taken as a percentage of the measured height, which trusts
   low readings too much. Good simulated sweeps were called poor 2% of the time at 20%, and 12% of
   the time at 30%. The alternative is a percentage of the predicted height.
-- **Which Vpi stands for a range that fits equally well throughout?** An unseen peak can leave one,
-  and its highest Vpi is taken. So a carrier that's under a floor of 0.3% at 2.6 V gets "Try 2.72 V"
-  for its null. The alternative is the middle of the range, which would give about 2.6 V.
 - **Do `--min-vpi` and `--max-vpi` say what you know?** They're taken so: a range that they cut off
   gets a caution, but can still end in "Set". The alternative is to say only "Try".
 
@@ -24,6 +21,8 @@
    changes nothing, and it counts only against calibrations that predict a taller peak.
 4. Every calibration that was found to fit comparably well is shown to me.
 5. If my peaks don't fit the model, or my division of light can't be had, I'm told so.
+6. When a stretch of calibrations fits equally well, I'm given its middle, and it fits as well as any
+   of them.
 
 ## Other rules
 - A height equal to the floor counts as seen. A blank height is refused: write 0 for an unseen peak.
@@ -32,6 +31,10 @@
 - A file is refused if every peak is under the floor, or if every voltage is 0.
 - Each dip in the chi-square is a calibration of its own, unless the ridge beside it is under 0.01.
   They're listed best first, and in a tie the higher Vpi comes first.
+- Where a dip's bottom is level, with the same chi-square apart from rounding, the calibration is
+  halfway in rad/V between the ends of the level part that was searched. Its total height, forecast
+  and drive voltage come from there. If a ridge under 0.01 parts two level stretches, it's the middle
+  of one of them. A stretch under a hundredth of the search's spacing counts as one lowest point.
 - A fit is poor if noise 10% above the stated one would give its chi-square less than once in 1,000.
   That allows for faint peaks that noise lifted over the floor, but unseen peaks alone excuse nothing.
 - The drive voltage is at the lowest dip in the error that's within `--tolerance`, or else the

@@ -43,6 +43,10 @@ A calibration's range is what fits within three standard deviations. Add the pro
 
     (cat examples/carrier.csv; echo 4.34,0,155.0) | tmp/main - --floor 3 --limit 5 --step 0.01 --min-vpi 1.2 --want 0=0
 
+A peak under the floor can leave a stretch of Vpi that fits equally well, and the calibration is then its middle in rad/V. So you can also raise the drive until the carrier vanishes. This ends with `Set 2.6 V.` too:
+
+    printf 'volts,order,height\n0,0,1000\n2.6,0,0\n' | tmp/main - --floor 3 --limit 5 --step 0.01 --min-vpi 2 --want 0=0
+
 A wanted share is for one peak, so this makes the carrier and each first sideband equal:
 
     tmp/main examples/sweep.csv --floor 3 --limit 5 --step 0.01 --want 0=30 --want 1=30
@@ -67,6 +71,7 @@ These hold whatever `jn` returns, for any run that finishes.
 
 - `jn` is compared with Bessel's integral. It runs in a sandbox, and each answer is checked at run time to be from -1 to 1.
 - The calibrations are compared with a plain scan on noisy simulated peaks. An exact fit has to be found beside a peak's null, with voltages as little as 0.01% apart.
+- The middle of a level stretch is compared with the points where a vanished peak crosses the floor, and a dip with one lowest point has to keep it. That the middle fits as well as the lowest point found, apart from rounding, is checked on every call.
 - The drive voltage is compared with trying every step, at tolerances down to 0, and "met" with a scan across the calibration's range.
 - The proposed measurement is compared with trying every step and order, on generators of up to 400 steps. Making it leaves only the true calibration, in a case with three rivals, and it never takes a rival out of the next run's search. Its forecasts come from five strengths in each range, so they're close estimates and not strict bounds.
 - Simulated noise seldom makes a poor fit at the default `--scatter`, and listing unseen peaks doesn't hide one.

@@ -1,6 +1,7 @@
 // Finds every calibration that fits comparably well with the best.
 import math { pi }
 import ./bessel { Range }
+import ./misfit { highest_alike }
 import ./peaks { Measurements }
 import ./search { Trial }
 
@@ -13,7 +14,8 @@ pub data Calibration { best: Trial, strengths: Range }
 // Converts between a strength and Vpi, the voltage for a depth of pi radians, in either direction.
 pub fn invert(strength_or_vpi: F64) -> F64 { pi / strength_or_vpi }
 
-// `left` and `right` are the tops of its sides.
+// `left` and `right` are the tops of its sides. `bottom` is its lowest point, or if a whole stretch
+// is that low, the middle of it.
 data Valley { left: Trial, bottom: Trial, right: Trial }
 
 // Dips with no real ridge between them are one valley, so that rounding doesn't turn a flat stretch
@@ -71,13 +73,63 @@ fn polish(measured: Measurements, profile: [Trial], at: Int) -> Trial {
   bottom
 }
 
+// Whether the misfit stays the same for a hundredth of the profile's spacing, on either side of the
+// lowest point by profile[at]. Rounding alone flattens any dip over some shorter distance.
+fn is_level(measured: Measurements, profile: [Trial], at: Int, lowest: Trial) -> Bool {
+  (left, right) =
+    (profile[max(at - 1, 0)].strength, profile[min(at + 1, profile.size - 1)].strength)
+  reach = (right - left) / 200.0
+  ceiling = highest_alike(measured, lowest.misfit)
+  [lowest.strength - reach, lowest.strength + reach].any(strength => {
+    left <= strength <= right and search.trial(measured, strength).misfit <= ceiling
+  })
+}
+
+// The middle of the level stretch that `lowest` is in. `valley` is that part of the profile.
+fn middle_of_level(measured: Measurements, valley: [Trial], lowest: Trial) -> Trial {
+  require not valley.is_empty()
+
+  // It fits as well as the lowest point, apart from rounding.
+  claim identical(result, lowest)
+    or (result.misfit <= highest_alike(measured, lowest.misfit) and result.is_scored(measured))
+
+  ceiling = highest_alike(measured, lowest.misfit)
+  var left = valley[0], right = valley[valley.size - 1]
+  for tried in valley {
+    if tried.misfit <= ceiling { continue }
+    if tried.strength > lowest.strength {
+      right = tried
+      break
+    }
+
+    left = tried
+  }
+
+  for _ in 0..halvings {
+    (low, high) = (edge(measured, lowest, left, ceiling), edge(measured, lowest, right, ceiling))
+    middle = search.trial(measured, (low + high) / 2.0)
+    if middle.misfit <= ceiling { return middle }
+
+    // It's on a ridge that the profile stepped over, so the stretch ends sooner.
+    if middle.strength < lowest.strength { left = middle } else { right = middle }
+  }
+
+  lowest
+}
+
 fn valleys(measured: Measurements, searched: Range) -> List<Valley> {
   claim every valley in result { valley.bottom.is_scored(measured) }
 
   profile = search.profile(measured, searched)
   var found = List<Valley>()
   for (left, at, right) in split_at_ridges(profile.map(tried => tried.misfit)) {
-    bottom = polish(measured, profile, at)
+    lowest = polish(measured, profile, at)
+    bottom = if is_level(measured, profile, at, lowest) {
+      middle_of_level(measured, profile[left..right + 1], lowest)
+    } else {
+      lowest
+    }
+
     found.push(Valley { left: profile[left], bottom, right: profile[right] })
   }
 

@@ -1,4 +1,4 @@
-import ./bench { Bench }
+import ./bench { Bench, usual_noise }
 import ./bessel { Bessel, Order }
 import ./peaks { Noise }
 
@@ -269,6 +269,40 @@ test "a stretch that fits equally well gives its middle, which fits as well as t
   expect only.best.strength.is_near((low + high) / 2.0, 1e-4 * (high - low))
   expect only.best == search.trial(measured, only.best.strength)
   expect only.best.misfit.is_near(search.trial(measured, null).misfit, 1e-5)
+}
+
+test "thousands of readings are level too, though their sum has more rounding" {
+  readings = List.filled_by(2000, i => {
+    peaks.Peak { volts: 1.0, order: 1, reading: :seen(if i % 2 == 0 { 100.0 } else { 300.0 }) }
+  })
+
+  [only] = find(Measurements(readings, usual_noise), Range { low: 1.0, high: 1.2 }).rivals
+    else panic("expected one calibration")
+  expect only.best.strength.is_near(1.1, 1e-9)
+}
+
+// Order 10 is only over the floor where the carrier that was seen is very near its null.
+test "a ridge that the profile stepped over ends a level stretch, if the middle is on it" {
+  measured = Bench { strength: 1.0 }.measure([1.0], [0, 10])
+  ends = [first_null - 0.2, first_null + 0.2].map(strength => search.trial(measured, strength))
+  (side, expected) = each((0, first_null - 0.1), (1, first_null + 0.1))
+  middle = middle_of_level(measured, ends, ends[side])
+  expect middle.strength.is_near(expected, 1e-4) and middle.misfit < 1e-20
+}
+
+test "a dip with one lowest point keeps it, at an end of the search too" (seed: u8, start: u8) {
+  measured = Bench { strength: 0.9, seed: Int(seed) }.measure([0.0, 1.0, 2.0], [0])
+  tried = Range { low: 0.8 + F64(start) / 1000.0, high: 0.85 + F64(start) / 1000.0 }
+  profile = search.profile(measured, tried)
+  at = profile.find_min_by(point => point.misfit) else panic("a profile has trials")
+  expect find(measured, tried).rivals[0].best == polish(measured, profile, at)
+}
+
+// The misfit rises as the fourth power of the strength, and is under 1e-7 for a long way.
+test "a dip that's very flat isn't taken for a level one" {
+  measured = Bench { strength: 0.0 }.measure([0.0, 1.0], [0])
+  weakest = each(3e-3, 3e-6, 3e-12)
+  expect find(measured, Range { low: weakest, high: 2.0 }).rivals[0].best.strength == weakest
 }
 
 test "a peak under the floor counts only against the fits that predict a taller one" (

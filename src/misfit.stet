@@ -87,6 +87,20 @@ pub fn with_total(measured: Measurements, shares: [Range], total: F64) -> F64 {
   sum
 }
 
+// The highest misfit that rounding alone could make of this one. A misfit's root is the length of
+// the peaks' errors. Each of those is off by a few last places of its height, however small the
+// error is, and their sum by up to a last place for each peak.
+pub fn highest_alike(measured: Measurements, misfit: F64) -> F64 {
+  var squared_heights = 0.0
+  for peak in measured.peaks {
+    height = tallest_allowed(peak.reading, measured.noise) * weight(peak, measured.noise)
+    squared_heights += height * height
+  }
+
+  last_places = 8.0 * squared_heights.sqrt() + F64(measured.peaks.size) * misfit.sqrt()
+  (misfit.sqrt() + last_places * F64.epsilon()).powi(2)
+}
+
 // Half the derivative of `with_total` by the total.
 fn slope(measured: Measurements, shares: [Range], total: F64) -> F64 {
   var sum = 0.0
