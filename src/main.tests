@@ -251,6 +251,82 @@ test "a range that reaches the end of the search is flagged" with scenarios {
   })
 }
 
+// Exact heights, from which Vpi is 3.365 to 3.435 V.
+const two_spectra = "1,0,636.3\n1,1,171.7\n2,0,97.4\n2,1,338.6\n"
+
+test "a range that --max-vpi cuts off leaves the division uncertain" with scenarios {
+  expected = """
+    Fitted 4 peaks (0 under the floor), trying Vpi from 3.000 V to 3.360 V.
+
+    One calibration survives:
+      #  Vpi (V)       range (V)   rad/V  total height  chi-square
+      1    3.360  3.307 to 3.360  0.9350          1015       12.01
+    A range is cut off at the highest Vpi that was tried. To look further, raise --max-vpi.
+
+    For the wanted division of light:
+      #  drive  order  wanted  expected           range   division
+      1  1.2 V      0   50.0%     50.3%  49.1% to 50.3%  uncertain
+    Try 1.2 V, and measure there: the calibration's range could miss --tolerance.
+
+    """
+
+  with_tool(() => {
+    expect run_on(two_spectra, "--min-vpi 3 --max-vpi 3.36 --want 0=50")
+      == CommandResult { stdout: expected }
+  })
+}
+
+test "a range that --min-vpi cuts off leaves the division uncertain" with scenarios {
+  expected = """
+    Fitted 4 peaks (0 under the floor), trying Vpi from 3.430 V to 2000 V.
+
+    One calibration survives:
+      #  Vpi (V)       range (V)   rad/V  total height  chi-square
+      1    3.430  3.430 to 3.471  0.9159         987.5        6.47
+    A range is cut off at the lowest Vpi that was tried. To look further, lower --min-vpi.
+
+    For the wanted division of light:
+      #   drive  order  wanted  expected           range   division
+      1  1.57 V      0   30.0%     29.8%  29.8% to 30.9%  uncertain
+      1  1.57 V      1   30.0%     30.1%  29.8% to 30.1%  uncertain
+    Try 1.57 V, and measure there: the calibration's range could miss --tolerance.
+
+    """
+
+  with_tool(() => {
+    expect run_on(two_spectra, "--min-vpi 3.43 --want 0=30 --want 1=30")
+      == CommandResult { stdout: expected }
+  })
+}
+
+test "bounds that cut nothing off leave the division met" with scenarios {
+  expected = """
+    Fitted 4 peaks (0 under the floor), trying Vpi from 3.000 V to 4.000 V.
+
+    One calibration survives:
+      #  Vpi (V)       range (V)   rad/V  total height  chi-square
+      1    3.400  3.365 to 3.435  0.9240          1000        0.00
+
+    For the wanted division of light:
+      #   drive  order  wanted  expected           range  division
+      1  1.22 V      0   50.0%     49.9%  49.2% to 50.7%       met
+    Set 1.22 V.
+
+    """
+
+  with_tool(() => {
+    expect run_on(two_spectra, "--min-vpi 3 --max-vpi 4 --want 0=50")
+      == CommandResult { stdout: expected }
+  })
+}
+
+test "a range that the default search cuts off leaves the division uncertain" with scenarios {
+  with_tool(() => {
+    printed = run_on("0,0,1000\n1,0,1000\n", "--want 0=100").stdout
+    expect printed.contains("raise --max-vpi") and printed.contains("uncertain\nTry 0 V")
+  })
+}
+
 test "peaks that hardly limit Vpi are flagged" with scenarios {
   with_tool(() => {
     expect run_on("1,1,50\n").stdout.contains("so its Vpi means little")
