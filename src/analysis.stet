@@ -92,6 +92,13 @@ pub fn analyze(measured: Measurements, request: Request) -> Analysis {
       }
   }
 
+  // Nor is it settled if a rival's range stops at an end of the search, and so may go on past it.
+  claim if succeeds and result.verdict is some(:settled(_)) {
+    every rival in result.rivals {
+      rival.strengths.low != result.searched.low and rival.strengths.high != result.searched.high
+    }
+  }
+
   claim if succeeds and result.verdict is some(:tentative(volts)) {
     request.generator.allows(volts) and not result.is_poor_fit
   }

@@ -516,3 +516,35 @@ test "the report has every rival, and only voltages that I can set" (session: Se
     expect voltages.all(volts => 0 <= volts <= limit and volts.units % step.units == 0)
   })
 }
+
+// A data sheet's bounds on Vpi, which are 6% apart. They may hold the true one, or miss it by 2.5%.
+data Guess { strength: u8, offset: u8, percent: u8 }
+
+test "a guess at Vpi never makes me surer, and changes nothing if it cuts nothing off" (
+  guess: Guess,
+) with scenarios {
+  set_time_limit(120s)
+  bench = Bench { strength: 0.7 + F64(guess.strength) / 500.0 }
+  var rows = ""
+  for order in 0..3 {
+    for volts in [1.0, 2.0] { rows.add("{volts},{order},{bench.height(volts, order)}\n") }
+  }
+
+  min_vpi = pi / bench.strength * (0.92 + F64(guess.offset) / 2550.0)
+  percent = guess.percent % 101
+  with_tool(() => {
+    free = run_on(rows, "--min-vpi 2 --want 0={percent}").stdout
+    bounded =
+      run_on(rows, "--min-vpi {min_vpi} --max-vpi {min_vpi * 1.06} --want 0={percent}").stdout
+    if bounded.contains("A range is cut off") {
+      expect not bounded.contains("\nSet ") and not bounded.contains(" met\n")
+    } else {
+      expect bounded.lines().last() == free.lines().last()
+    }
+
+    if bounded.contains("\nSet ") {
+      volts = F64(recommended(bounded)[0])
+      expect (bench.height(volts, 0) / 10.0).is_near(F64(percent), 1.0)
+    }
+  })
+}
