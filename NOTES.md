@@ -11,8 +11,6 @@
 - **Is `--scatter` ever above 10%?** It's taken as a percentage of the measured height, which trusts
   low readings too much. Good simulated sweeps were called poor 2% of the time at 20%, and 12% of
   the time at 30%. The alternative is a percentage of the predicted height.
-- **Do `--min-vpi` and `--max-vpi` say what you know?** They're taken so: a range that they cut off
-  gets a caution, but can still end in "Set". The alternative is to say only "Try".
 
 ## Rules that must always hold
 1. I'm never told to set a voltage above my equipment's limit.
@@ -23,6 +21,7 @@
 5. If my peaks don't fit the model, or my division of light can't be had, I'm told so.
 6. When a stretch of calibrations fits equally well, I'm given its middle, and it fits as well as any
    of them.
+7. I'm never told "Set" in a report that says a range is cut off.
 
 ## Other rules
 - A height equal to the floor counts as seen. A blank height is refused: write 0 for an unseen peak.
@@ -42,6 +41,8 @@
   very close, with every step between them within `--tolerance`, it may be at either.
 - The report says "Set" only if the fit isn't poor, and one voltage meets the division over the whole
   range of every calibration.
+- A calibration whose range is cut off at either end of the search has its division called
+  "uncertain" in place of "met", whether the bound is mine or the default. "missed" stays "missed".
 - The separating measurement is of order 0, 1, 2 or one in the file, and may be at 0 V. The voltages
   that are tried for it are one step or at most 0.5% apart. They run up to the limit, but stop where
   adding the peak would take a rival out of the next run's search: at ten times the lowest rival's

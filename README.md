@@ -51,7 +51,7 @@ A wanted share is for one peak, so this makes the carrier and each first sideban
 
     tmp/main examples/sweep.csv --floor 3 --limit 5 --step 0.01 --want 0=30 --want 1=30
 
-Heights are taken to be uncertain by a third of the floor and by 2%, which `--noise` and `--scatter` change. Only the range of Vpi on the report's first line is searched, which `--min-vpi` and `--max-vpi` change. `--help` lists the options, and NOTES.md has the assumptions.
+Heights are taken to be uncertain by a third of the floor and by 2%, which `--noise` and `--scatter` change. Only the range of Vpi on the report's first line is searched, which `--min-vpi` and `--max-vpi` change. If that cuts off a calibration's range, its division is at best "uncertain", and the report doesn't say "Set". `--help` lists the options, and NOTES.md has the assumptions.
 
 It exits with 1 if no calibration fits within the noise, 2 for bad input and 3 if the report couldn't be written.
 
@@ -62,7 +62,7 @@ These hold whatever `jn` returns, for any run that finishes.
 - **Voltages.** Every voltage that the analysis recommends, to drive or to measure at, is a whole number of the generator's steps from 0 up to the limit. Writing out its digits is only tested.
 - **The noise floor.** Each row of the file becomes a peak, and one below the floor keeps no height. In each calibration's chi-square, such a peak counts only if that calibration predicts it above the floor, and then by the excess. Reading the CSV, each height's standard deviation and choosing the best total height are only tested.
 - **Rivals.** Of the dips that the search found, each one whose chi-square is within 9 of the best becomes a calibration, and gets a row for the report's table. Finding the dips and their ranges, widening that margin, the order of the rows, their figures and laying out the table are only tested.
-- **"Set".** A voltage is only called settled if the fit wasn't judged poor, it's the voltage of every calibration, and each wanted share's bounds over each calibration's whole range are within the tolerance. That those bounds hold the true share, and the wording of the verdict, are only tested.
+- **"Set".** A voltage is only called settled if the fit wasn't judged poor, it's the voltage of every calibration, no calibration's range stops at an end of the search, and each wanted share's bounds over each calibration's whole range are within the tolerance. That those bounds hold the true share, and the wording of the verdict and of the cautions, are only tested.
 - **Warnings.** If the fit is judged poor, the report has the warning, and the exit code that goes with the report is 1. A division is called out of reach exactly when no calibration's voltage gives it by the predicted shares, and the report has that verdict. Judging the fit, predicting the shares and finding the best voltage are only tested.
 - **The next measurement.** There's one whenever there are rivals, and it's of order 0, 1, 2 or one in the file. No peak that was tried separates more pairs. That all of the right peaks are tried, the forecasts and the count of pairs are only tested.
 - **Options.** The floor, noise, scatter, limit, step, wanted shares, tolerance and range of Vpi are passed to the analysis as they were parsed, and the report of that analysis is what's printed. Parsing the command line, turning the range of Vpi into strengths to search, and exiting are only tested.
@@ -75,6 +75,6 @@ These hold whatever `jn` returns, for any run that finishes.
 - The drive voltage is compared with trying every step, at tolerances down to 0, and "met" with a scan across the calibration's range.
 - The proposed measurement is compared with trying every step and order, on generators of up to 400 steps. Making it leaves only the true calibration, in a case with three rivals, and it never takes a rival out of the next run's search. Its forecasts come from five strengths in each range, so they're close estimates and not strict bounds.
 - Simulated noise seldom makes a poor fit at the default `--scatter`, and listing unseen peaks doesn't hide one.
-- The printed report is read back on generated input, for every rival and for voltages that the generator can give. Its cautions and the refusals of bad input are tested on examples.
+- The printed report is read back on generated input, for every rival and for voltages that the generator can give, and for no "Set" or "met" from a range that it says is cut off. Its cautions and the refusals of bad input are tested on examples.
 
 All the test data is simulated. Tens of peaks take hundredths of a second, and a sweep of 10,000 takes a few seconds. Hundreds of different orders, or thousands of repeats that leave Vpi open, can take half a minute or more.

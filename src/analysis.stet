@@ -123,7 +123,7 @@ pub fn analyze(measured: Measurements, request: Request) -> Analysis {
   var drives = List<Recommendation>(), verdict: Verdict? = none
   if not request.wanted.targets.is_empty() {
     for rival in rivals {
-      drives.push(drive.recommend(rival, request.wanted, request.generator))
+      drives.push(drive.recommend(rival, searched, request.wanted, request.generator))
     }
 
     verdict = drive.verdict(drives, is_poor_fit)

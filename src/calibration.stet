@@ -11,6 +11,11 @@ const halvings = 40
 // `strengths` is the interval around `best` that also fits comparably well.
 pub data Calibration { best: Trial, strengths: Range }
 
+// Whether the range stops at an end of the search, so that strengths beyond it may fit too.
+pub fn Calibration.is_cut_off(self, searched: Range) -> Bool {
+  @strengths.low == searched.low or @strengths.high == searched.high
+}
+
 // Converts between a strength and Vpi, the voltage for a depth of pi radians, in either direction.
 pub fn invert(strength_or_vpi: F64) -> F64 { pi / strength_or_vpi }
 

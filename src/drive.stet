@@ -21,7 +21,7 @@ pub data Recommendation {
   volts: Volts,
   outcomes: List<Outcome>,
   is_reached: Bool,  // by the calibration's best fit
-  is_certain: Bool,  // over all of its range
+  is_certain: Bool,  // over all of its range, which the search didn't cut off
 }
 
 // The furthest that any share is from its target, at each of these numbers of steps.
@@ -193,11 +193,16 @@ fn predict(rival: Calibration, target: Target, volts: Volts) -> Outcome {
   }
 }
 
-pub fn recommend(rival: Calibration, division: Division, generator: Generator) -> Recommendation {
+pub fn recommend(
+  rival: Calibration,
+  searched: Range,
+  division: Division,
+  generator: Generator,
+) -> Recommendation {
   claim generator.allows(result.volts)
   claim result.is_for(rival, division)
   claim result.is_reached == division.is_met(result)
-  claim result.is_certain == division.is_met_throughout(result)
+  claim result.is_certain == (division.is_met_throughout(result) and not rival.is_cut_off(searched))
 
   depth_per_step = rival.best.strength * F64(generator.step)
   volts = generator.volts_at(best_steps(division, depth_per_step, generator.last_step()))
@@ -209,7 +214,7 @@ pub fn recommend(rival: Calibration, division: Division, generator: Generator) -
   }
 
   is_reached = outcomes.all(outcome => division.accepts(outcome.target, outcome.share))
-  is_certain = outcomes.all(outcome => {
+  is_certain = not rival.is_cut_off(searched) and outcomes.all(outcome => {
     division.accepts(outcome.target, outcome.span.low)
       and division.accepts(outcome.target, outcome.span.high)
   })

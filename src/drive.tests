@@ -14,56 +14,69 @@ fn want(order: Order, share: F64, tolerance: F64 = 0.01) -> Division {
   Division { targets: [Target { order, share }], tolerance }
 }
 
+const wide = Range { low: 0.01, high: 10.0 }  // A search that cuts off none of these ranges.
 const fine = Generator { step: 0.001, limit: 50 }
 
 test "the carrier is suppressed at its first null, to the nearest step" {
-  expect recommend(calibrated(), want(0, 0.0), fine).volts == 2.405
+  expect recommend(calibrated(), wide, want(0, 0.0), fine).volts == 2.405
   finest = Generator { step: 0.000000001, limit: 9_000_000_000 }
-  expect recommend(calibrated(), want(0, 0.0), finest).volts == 2.404825558
+  expect recommend(calibrated(), wide, want(0, 0.0), finest).volts == 2.404825558
 }
 
 test "the carrier and first sidebands are made equal" {
   targets = [Target { order: 0, share: 0.3002 }, Target { order: 1, share: 0.3002 }]
-  advice = recommend(calibrated(), Division { targets, tolerance: 0.01 }, fine)
+  advice = recommend(calibrated(), wide, Division { targets, tolerance: 0.01 }, fine)
   expect advice.volts == 1.435 and advice.is_reached and advice.is_certain
 }
 
 test "a later null is used only if the steps miss the first" {
   coarse = Generator { step: 0.5, limit: 6 }
-  expect recommend(calibrated(), want(0, 0.0), coarse).volts == 2.5
-  expect recommend(calibrated(), want(0, 0.0, tolerance: 0.001), coarse).volts == 5.5
+  expect recommend(calibrated(), wide, want(0, 0.0), coarse).volts == 2.5
+  expect recommend(calibrated(), wide, want(0, 0.0, tolerance: 0.001), coarse).volts == 5.5
 }
 
 test "a division that can't be had gets the closest setting, marked as missed" {
-  limited = recommend(calibrated(), want(0, 0.0), Generator { step: 0.3, limit: 2 })
+  limited = recommend(calibrated(), wide, want(0, 0.0), Generator { step: 0.3, limit: 2 })
   expect limited.volts == 1.8 and not limited.is_reached
-  impossible = recommend(calibrated(), want(1, 0.5), fine)
+  impossible = recommend(calibrated(), wide, want(1, 0.5), fine)
   expect impossible.volts == 1.841 and not impossible.is_reached
-  expect recommend(calibrated(), want(0, 0.0), Generator { step: 3, limit: 2 }).volts == 0
+  expect recommend(calibrated(), wide, want(0, 0.0), Generator { step: 3, limit: 2 }).volts == 0
 }
 
 test "a faint share of a high order isn't left at 0 V, where there's none" {
-  expect recommend(calibrated(), want(4, 0.009), fine).volts == 2.699
-  expect recommend(calibrated(), want(30, 0.009), fine).volts == 28.786
-  expect recommend(calibrated(), want(each(4, 300), 0.0), fine).volts == 0
+  expect recommend(calibrated(), wide, want(4, 0.009), fine).volts == 2.699
+  expect recommend(calibrated(), wide, want(30, 0.009), fine).volts == 28.786
+  expect recommend(calibrated(), wide, want(each(4, 300), 0.0), fine).volts == 0
 }
 
 test "the lower of two dips close beside a crest is chosen" {
   // J_1's crest is at 1.841. The share is met exactly at the higher dip, and nearly at the lower.
   (depth, volts) = each((1.87, Volts(1.812)), (1.9, Volts(1.782)))
-  expect recommend(calibrated(), want(1, plain_jn(1, depth).powi(2)), fine).volts == volts
+  expect recommend(calibrated(), wide, want(1, plain_jn(1, depth).powi(2)), fine).volts == volts
 }
 
 test "a dip is found on either side of the seam between two blocks of the scan" {
   steps = each(block_size - 2..block_size + 3)
   generator = Generator { step: 0.01, limit: 50 }
   division = want(11, plain_jn(11, F64(steps) / 100.0).powi(2))
-  expect recommend(calibrated(), division, generator).volts == generator.step * steps
+  expect recommend(calibrated(), wide, division, generator).volts == generator.step * steps
 }
 
 test "a loose calibration is marked as uncertain" {
-  advice = recommend(calibrated(uncertainty: 0.1), want(0, 0.5), fine)
+  advice = recommend(calibrated(uncertainty: 0.1), wide, want(0, 0.5), fine)
   expect advice.is_reached and not advice.is_certain
+}
+
+test "a calibration that the search cut off is uncertain, however narrow its range" {
+  rival = calibrated(uncertainty: 0.001)
+  searched =
+    each(Range { ..wide, low: rival.strengths.low }, Range { ..wide, high: rival.strengths.high })
+
+  whole = recommend(rival, wide, want(0, 0.5), fine)
+  expect whole.is_certain
+  expect recommend(rival, searched, want(0, 0.5), fine)
+    == Recommendation { ..whole, is_certain: false }
+  expect not recommend(rival, searched, want(1, 0.5), fine).is_reached
 }
 
 data Wish { order: u8, share: u8 }
@@ -84,7 +97,7 @@ test "the setting is as good as trying every step" (
   every_step = List.filled_by(generator.last_step() + 1, steps => steps)
   missed = misses(targets, F64(generator.step), every_step)
   least = missed.min_by(miss => miss) else panic("0 V is a setting")
-  advice = recommend(calibrated(), Division { targets, tolerance: 0.01 }, generator)
+  advice = recommend(calibrated(), wide, Division { targets, tolerance: 0.01 }, generator)
   expect advice.is_reached == (least <= 0.01)
   if not advice.is_reached {
     expect missed[advice.volts.units / generator.step.units] < least + 1e-9
@@ -129,7 +142,7 @@ test "the setting is the lowest dip within the tolerance" (
 
   closest = dips.min_by(steps => missed[steps]) else panic("some setting is the closest")
   expected = dips.first_where(steps => missed[steps] <= 0.01) else closest
-  expect recommend(rival, Division { targets, tolerance: 0.01 }, generator).volts
+  expect recommend(rival, wide, Division { targets, tolerance: 0.01 }, generator).volts
     == generator.step * expected
 }
 
@@ -151,7 +164,7 @@ test "no step that gives the division is passed over, however tight the toleranc
     depth = turn + F64(place) * 0.0031
     targets = orders.map(n => Target { order: n, share: plain_jn(n, depth).powi(2) })
     missed = misses(targets, F64(generator.step), every_step)
-    advice = recommend(calibrated(), Division { targets, tolerance }, generator)
+    advice = recommend(calibrated(), wide, Division { targets, tolerance }, generator)
     chosen = advice.volts.units / generator.step.units
     if missed.find_where(miss => miss <= tolerance) is some(first) {
       expect advice.is_reached and missed[first..chosen + 1].all(miss => miss <= tolerance)
@@ -173,7 +186,7 @@ test "a division is only certain if every strength in the range gives it" (
     tolerance: F64(tolerance) / 1000.0,
   }
 
-  advice = recommend(rival, division, Generator { step: 0.01, limit: 4 })
+  advice = recommend(rival, wide, division, Generator { step: 0.01, limit: 4 })
   expect advice.is_reached
     == (plain_miss(division.targets, rival.best.strength * F64(advice.volts)) <= division.tolerance)
 

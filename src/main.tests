@@ -327,6 +327,14 @@ test "a range that the default search cuts off leaves the division uncertain" wi
   })
 }
 
+test "only the rival whose range is cut off has its division called uncertain" with scenarios {
+  with_tool(() => {
+    printed = calibrate("carrier", "--min-vpi 1.4 --want 0=0").stdout
+    expect rows_under("For the wanted division", printed).map(row => row[row.size - 1])
+      == ["met", "met", "uncertain"]
+  })
+}
+
 test "peaks that hardly limit Vpi are flagged" with scenarios {
   with_tool(() => {
     expect run_on("1,1,50\n").stdout.contains("so its Vpi means little")
