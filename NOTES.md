@@ -1,16 +1,7 @@
 # Notes
 
 ## Open questions about the spec
-- **Is the laser's power the same at every voltage?** One total height is fitted to the whole file.
-  If the power drifts, divide each spectrum by a power monitor's reading first.
-- **Is it a pure phase modulator?** The fit assumes so: the depth is proportional to the voltage,
-  and orders n and -n are equally tall. Heights are optical powers on a linear scale, not decibels.
-- **What is a "division of light"?** It's taken as the percentage of all the light in each named peak.
-- **What is "comparably well"?** It's taken as a chi-square within 9 (three standard deviations) of
-  the best. The margin grows when the peaks scatter more than their stated noise.
-- **Is `--scatter` ever above 10%?** It's taken as a percentage of the measured height, which trusts
-  low readings too much. Good simulated sweeps were called poor 2% of the time at 20%, and 12% of
-  the time at 30%. The alternative is a percentage of the predicted height.
+None.
 
 ## Rules that must always hold
 1. I'm never told to set a voltage above my equipment's limit.
@@ -24,6 +15,15 @@
 7. I'm never told "Set" in a report that says a range is cut off.
 
 ## Other rules
+- One total height is fitted to the whole file. If the laser's power drifts, divide each spectrum by
+  a power monitor's reading first.
+- The modulator is a pure phase modulator: the depth is proportional to the voltage, and orders n and
+  -n are equally tall. Heights are optical powers on a linear scale, not decibels.
+- A division of light is the percentage of all the light in each named peak.
+- "Comparably well" is a chi-square within 9 (three standard deviations) of the best. If the best one
+  is above its degrees of freedom (the seen peaks less 2, and at least 1), the margin grows in that
+  ratio.
+- `--scatter` is a percentage of the measured height.
 - A height equal to the floor counts as seen. A blank height is refused: write 0 for an unseen peak.
 - A height's standard deviation is `--noise` and `--scatter` added in quadrature, and at least a
   billionth of the height. Voltages are taken as exact.

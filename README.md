@@ -51,7 +51,9 @@ A wanted share is for one peak, so this makes the carrier and each first sideban
 
     tmp/main examples/sweep.csv --floor 3 --limit 5 --step 0.01 --want 0=30 --want 1=30
 
-Heights are taken to be uncertain by a third of the floor and by 2%, which `--noise` and `--scatter` change. Only the range of Vpi on the report's first line is searched, which `--min-vpi` and `--max-vpi` change. If that cuts off a calibration's range, its division is at best "uncertain", and the report doesn't say "Set". `--help` lists the options, and NOTES.md has the assumptions.
+Heights are taken to be uncertain by a third of the floor and by 2%, which `--noise` and `--scatter` change. `--scatter` is a percentage of the measured height, so above about 10%, good data is sometimes called a poor fit.
+
+Only the range of Vpi on the report's first line is searched, which `--min-vpi` and `--max-vpi` change. If that cuts off a calibration's range, its division is at best "uncertain", and the report doesn't say "Set". `--help` lists the options, and NOTES.md has the assumptions.
 
 It exits with 1 if no calibration fits within the noise, 2 for bad input and 3 if the report couldn't be written.
 
