@@ -13,16 +13,26 @@ None.
 6. When a stretch of calibrations fits equally well, I'm given its middle, and it fits as well as any
    of them.
 7. I'm never told "Set" in a report that says a range is cut off.
+8. A change of power between labeled spectra never by itself makes a poor fit, or loses the true
+   calibration.
+9. A spectrum that's left out is always named, and changes nothing else in the report.
+10. A file without the `spectrum` column pays nothing for it, in its report or in speed.
 
 ## Other rules
-- One total height is fitted to the whole file. If the laser's power drifts, divide each spectrum by
-  a power monitor's reading first.
+- Rows with the same label in the `spectrum` column are one spectrum, wherever they are in the file
+  and whatever their voltages. Each spectrum gets its own total height, all share one Vpi, and their
+  chi-squares add up. Without the column, one total height is fitted to the whole file.
+- A label is refused if it's blank, or has a control character other than tabs around it. Labels are
+  trimmed of any Unicode space, and then compared exactly.
+- A labeled spectrum is left out if all its peaks are under the floor, or all are at 0 V, or all have
+  one voltage and one order, ignoring sign. Its rows count toward nothing, not even the default range
+  of Vpi. A file with no spectrum left is refused. Spectra are listed in order of first appearance.
 - The modulator is a pure phase modulator: the depth is proportional to the voltage, and orders n and
   -n are equally tall. Heights are optical powers on a linear scale, not decibels.
 - A division of light is the percentage of all the light in each named peak.
 - "Comparably well" is a chi-square within 9 (three standard deviations) of the best. If the best one
-  is above its degrees of freedom (the seen peaks less 2, and at least 1), the margin grows in that
-  ratio.
+  is above its degrees of freedom (the seen peaks, less one for each total height and one for Vpi,
+  and at least 1), the margin grows in that ratio.
 - `--scatter` is a percentage of the measured height.
 - A height equal to the floor counts as seen. A blank height is refused: write 0 for an unseen peak.
 - A height's standard deviation is `--noise` and `--scatter` added in quadrature, and at least a
@@ -47,6 +57,11 @@ None.
   that are tried for it are one step or at most 0.5% apart. They run up to the limit, but stop where
   adding the peak would take a rival out of the next run's search: at ten times the lowest rival's
   Vpi, or with `--min-vpi`, at a depth of 10,000 rad for that Vpi.
+- With the `spectrum` column, it's two of the orders 0, 1 and 2 at one of those voltages, and the
+  forecast is the lower order's percentage of their sum. Both heights are forecast at the
+  calibration's lowest total. An expected height under the floor counts as the floor, and a range
+  that starts under the floor, with its noise, starts at 0. Ties go to the lower voltage, and then
+  the lower orders.
 - `--limit` and `--step` have at most 9 decimal places, and steps are counted from 0 V. Measured
   voltages may be above the limit or between steps.
 - To keep the arithmetic finite, orders go up to 10,000, depths are searched up to 10,000 rad, and
