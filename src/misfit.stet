@@ -18,11 +18,11 @@ spec fn squared_error(predicted: F64, height: F64, noise: Noise) -> F64 {
 
 // The chi-square of the first `count` peaks, if each is predicted to have its share of `total`. A
 // peak under the floor adds to it only if it's predicted to be taller than the floor.
-pub spec fn chi_square(measured: Measurements, shares: [F64], total: F64, count: Int) -> F64 {
-  if not (0 < count <= min(measured.peaks.size, shares.size)) { return 0.0 }
-  others = chi_square(measured, shares, total, count - 1)
-  (predicted, noise) = (total * shares[count - 1], measured.noise)
-  match measured.peaks[count - 1].reading {
+pub spec fn chi_square(peaks: [Peak], noise: Noise, shares: [F64], total: F64, count: Int) -> F64 {
+  if not (0 < count <= min(peaks.size, shares.size)) { return 0.0 }
+  others = chi_square(peaks, noise, shares, total, count - 1)
+  predicted = total * shares[count - 1]
+  match peaks[count - 1].reading {
     :under_floor if predicted > noise.floor => others + squared_error(predicted, noise.floor, noise)
     :seen(height) if predicted < height or predicted > height =>
       others + squared_error(predicted, height, noise)
@@ -68,19 +68,21 @@ spec fn are_exact(shares: [Range]) -> Bool {
 
 spec fn lows(shares: [Range]) -> [F64] { shares.map(share => share.low) }
 
-pub fn with_total(measured: Measurements, shares: [Range], total: F64) -> F64 {
-  require shares.size == measured.peaks.size
+pub fn with_total(peaks: [Peak], noise: Noise, shares: [Range], total: F64) -> F64 {
+  require shares.size == peaks.size
   claim if are_exact(shares) {
-    identical(result, chi_square(measured, lows(shares), total, shares.size))
+    identical(result, chi_square(peaks, noise, lows(shares), total, shares.size))
   }
 
   var sum = 0.0
-  for i, peak in measured.peaks {
-    invariant if are_exact(shares) { identical(sum, chi_square(measured, lows(shares), total, i)) }
+  for i, peak in peaks {
+    invariant if are_exact(shares) {
+      identical(sum, chi_square(peaks, noise, lows(shares), total, i))
+    }
 
-    over = excess(peak, measured.noise, shares[i], total)
+    over = excess(peak, noise, shares[i], total)
     if over == 0.0 { continue }
-    error = over * weight(peak, measured.noise)
+    error = over * weight(peak, noise)
     sum += error * error
   }
 
@@ -102,11 +104,11 @@ pub fn highest_alike(measured: Measurements, misfit: F64) -> F64 {
 }
 
 // Half the derivative of `with_total` by the total.
-fn slope(measured: Measurements, shares: [Range], total: F64) -> F64 {
+fn slope(peaks: [Peak], noise: Noise, shares: [Range], total: F64) -> F64 {
   var sum = 0.0
-  for i, peak in measured.peaks {
-    over = excess(peak, measured.noise, shares[i], total)
-    scale = weight(peak, measured.noise)
+  for i, peak in peaks {
+    over = excess(peak, noise, shares[i], total)
+    scale = weight(peak, noise)
     sum += (over * scale) * ((if over > 0.0 { shares[i].low } else { shares[i].high }) * scale)
   }
 
@@ -114,10 +116,10 @@ fn slope(measured: Measurements, shares: [Range], total: F64) -> F64 {
 }
 
 // The totals at which some peak starts or stops overshooting, in order from 0.
-fn corners(measured: Measurements, shares: [Range]) -> List<F64> {
+fn corners(peaks: [Peak], noise: Noise, shares: [Range]) -> List<F64> {
   var totals: List<F64> = [0.0]
-  for i, peak in measured.peaks {
-    height = tallest_allowed(peak.reading, measured.noise)
+  for i, peak in peaks {
+    height = tallest_allowed(peak.reading, noise)
     if shares[i].low >= faintest_share { totals.push(height / shares[i].low) }
     if shares[i].high >= faintest_share { totals.push(height / shares[i].high) }
   }
@@ -128,43 +130,44 @@ fn corners(measured: Measurements, shares: [Range]) -> List<F64> {
 
 // Finds the total that fits best. The slope never falls, and is a straight line between corners, so
 // its zero can be found exactly.
-pub fn best(measured: Measurements, shares: [Range]) -> Fit {
-  require shares.size == measured.peaks.size
+pub fn best(peaks: [Peak], noise: Noise, shares: [Range]) -> Fit {
+  require shares.size == peaks.size
   claim if are_exact(shares) {
-    identical(result.misfit, chi_square(measured, lows(shares), result.total, shares.size))
+    identical(result.misfit, chi_square(peaks, noise, lows(shares), result.total, shares.size))
   }
 
-  totals = corners(measured, shares)
-  rising = totals.partition_point(total => slope(measured, shares, total) < 0.0)
+  totals = corners(peaks, noise, shares)
+  rising = totals.partition_point(total => slope(peaks, noise, shares, total) < 0.0)
   total = if rising == 0 {
     0.0
   } else if rising == totals.size {
     totals[rising - 1]
   } else {
     (before, after) = (totals[rising - 1], totals[rising])
-    (fall, rise) = (-slope(measured, shares, before), slope(measured, shares, after))
+    (fall, rise) = (-slope(peaks, noise, shares, before), slope(peaks, noise, shares, after))
     before + (after - before) * (fall / (fall + rise))
   }
 
-  Fit { total, misfit: with_total(measured, shares, total) }
+  Fit { total, misfit: with_total(peaks, noise, shares, total) }
 }
 
 // The totals that keep the misfit within `threshold`, or just the best one if none does.
-pub fn totals_within(measured: Measurements, shares: [Range], threshold: F64) -> Range {
-  require shares.size == measured.peaks.size
+pub fn totals_within(peaks: [Peak], noise: Noise, shares: [Range], threshold: F64) -> Range {
+  require shares.size == peaks.size
 
-  middle = best(measured, shares).total
+  middle = best(peaks, noise, shares).total
   var beyond = middle * 2.0
-  while beyond > 0.0 and with_total(measured, shares, beyond) <= threshold { beyond *= 2.0 }
+  while beyond > 0.0 and with_total(peaks, noise, shares, beyond) <= threshold { beyond *= 2.0 }
   Range {
-    low: last_within(measured, shares, threshold, middle, 0.0),
-    high: last_within(measured, shares, threshold, middle, beyond),
+    low: last_within(peaks, noise, shares, threshold, middle, 0.0),
+    high: last_within(peaks, noise, shares, threshold, middle, beyond),
   }
 }
 
 // The last total, on the way from `start` to `end`, whose misfit is within `threshold`.
 fn last_within(
-  measured: Measurements,
+  peaks: [Peak],
+  noise: Noise,
   shares: [Range],
   threshold: F64,
   start: F64,
@@ -173,7 +176,11 @@ fn last_within(
   var inside = start, outside = end
   for _ in 0..50 {
     total = (inside + outside) / 2.0
-    if with_total(measured, shares, total) <= threshold { inside = total } else { outside = total }
+    if with_total(peaks, noise, shares, total) <= threshold {
+      inside = total
+    } else {
+      outside = total
+    }
   }
 
   inside

@@ -2,15 +2,12 @@ import ./peaks { Peak }
 
 const noise = Noise { floor: 10.0, background: 2.0, scatter: 0.0 }
 
-fn measure(heights: [F64]) -> Measurements {
-  Measurements(
-    heights.map(height => Peak { volts: 1.0, order: 0, reading: noise.reading(height) }),
-    noise,
-  )
+fn measure(heights: [F64]) -> List<Peak> {
+  heights.map(height => Peak { volts: 1.0, order: 0, reading: noise.reading(height) })
 }
 
 fn fit(heights: [F64], shares: [F64]) -> Fit {
-  best(measure(heights), shares.map(share => Range.at(share)))
+  best(measure(heights), noise, shares.map(share => Range.at(share)))
 }
 
 expect fit([50.0, 25.0], [0.5, 0.25]) == Fit { total: 100.0, misfit: 0.0 }
@@ -32,9 +29,9 @@ data Trial { height: u8, share: u8, slack: u8 }
 test "no total beats the best one, and no share in a range beats the range" (trials: List<Trial>) {
   measured = measure([40.0] + trials.map(trial => F64(trial.height)))
   shares = [Range.at(0.3)] + trials.map(trial => Range.at(F64(trial.share) / 255.0))
-  found = best(measured, shares)
+  found = best(measured, noise, shares)
   for factor in [0.0, 0.5, 0.999, 1.001, 2.0] {
-    expect found.misfit <= with_total(measured, shares, found.total * factor) + 1e-9
+    expect found.misfit <= with_total(measured, noise, shares, found.total * factor) + 1e-9
   }
 
   var widened = copy shares
@@ -43,11 +40,11 @@ test "no total beats the best one, and no share in a range beats the range" (tri
     widened[i + 1].high += F64(trial.slack / 16) / 100.0
   }
 
-  expect best(measured, widened).misfit <= found.misfit + 1e-9
+  expect best(measured, noise, widened).misfit <= found.misfit + 1e-9
 }
 
 test "one peak pins the total to three standard deviations" {
-  totals = totals_within(measure([50.0]), [Range.at(0.5)], 9.0)
+  totals = totals_within(measure([50.0]), noise, [Range.at(0.5)], 9.0)
   expect totals.low.is_near(88.0, 1e-9) and totals.high.is_near(112.0, 1e-9)
-  expect totals_within(measure([50.0]), [Range.at(0.0)], 1e6) == Range.at(0.0)
+  expect totals_within(measure([50.0]), noise, [Range.at(0.0)], 1e6) == Range.at(0.0)
 }

@@ -44,7 +44,10 @@ fn squared(amplitudes: [F64]) -> List<Range> {
 spec fn Trial.has_misfit_of(self, measured: Measurements, amplitudes: [F64]) -> Bool {
   shares = amplitudes.map(amplitude => amplitude * amplitude)
   shares.size == measured.peaks.size
-    and identical(@misfit, misfit.chi_square(measured, shares, @total, shares.size))
+    and identical(
+      @misfit,
+      misfit.chi_square(measured.peaks, measured.noise, shares, @total, shares.size),
+    )
 }
 
 spec fn asks_for(measured: Measurements, strength: F64, orders: [Order], depths: [F64]) -> Bool {
@@ -65,7 +68,7 @@ pub spec fn Trial.is_scored(self, measured: Measurements) -> Bool {
 fn trial_of(measured: Measurements, strength: F64, amplitudes: [F64]) -> Trial {
   claim identical(result.strength, strength) and result.has_misfit_of(measured, amplitudes)
 
-  fit = misfit.best(measured, squared(amplitudes))
+  fit = misfit.best(measured.peaks, measured.noise, squared(amplitudes))
   Trial { strength, total: fit.total, misfit: fit.misfit }
 }
 
@@ -82,7 +85,12 @@ pub fn heights(measured: Measurements, tried: Trial) -> List<F64> {
 
 // The totals that fit within `threshold` at this strength.
 pub fn totals_within(measured: Measurements, strength: F64, threshold: F64) -> Range {
-  misfit.totals_within(measured, squared(amplitudes(measured, strength)), threshold)
+  misfit.totals_within(
+    measured.peaks,
+    measured.noise,
+    squared(amplitudes(measured, strength)),
+    threshold,
+  )
 }
 
 // The strength and the total use up two of the peaks that were seen.
@@ -155,7 +163,12 @@ fn sweep(measured: Measurements, searched: Range, stretch: Stretch) -> Sweep {
       })
 
       // Counting the edges means that rounding can't drop the cell beside the best trial.
-      bounds.push(min(misfit.best(measured, shares).misfit, min(left.misfit, right.misfit)))
+      bounds.push(
+        min(
+          misfit.best(measured.peaks, measured.noise, shares).misfit,
+          min(left.misfit, right.misfit),
+        )
+      )
       is_steady.push(are_steady(measured, previous, current, max(left.total, right.total)))
     }
 
