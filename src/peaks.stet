@@ -34,9 +34,16 @@ pub fn Noise.reading(self, height: Height) -> Reading {
   if height < @floor { :under_floor } else { :seen(height) }
 }
 
-// At least one of the peaks was seen, and at least one was measured with the drive on.
+// The peaks from `start` up to `end`, which were measured at one power.
+pub data Spectrum { label: Text, start: Size, end: Size }
+
+// In each spectrum, at least one peak was seen, and at least one was measured with the drive on.
+// Peaks that have no labels are all one spectrum.
 pub type Measurements {
   pub readonly peaks: List<Peak>,
+  pub readonly spectra: List<Spectrum>,
+  pub readonly is_labeled: Bool,
+  pub readonly left_out: List<Text>,  // The labels of the spectra that aren't among these.
   pub readonly noise: Noise,
   pub readonly top_volts: F64,
 }
@@ -45,6 +52,7 @@ pub table Unusable | message: LogLine {
   no_peaks         | "there are no peaks"
   nothing_seen     | "every peak is under the noise floor (heights have to be linear, not in dB)"
   never_driven     | "every peak was measured at 0 V, which says nothing about the modulator"
+  no_spectrum_left | "no spectrum says anything about Vpi: each needs a peak that isn't under the floor, one above 0 V, and two different orders or voltages"
 }
 
 pub Unusable is Shown {
@@ -55,7 +63,30 @@ pub fn Measurements.new(take peaks: List<Peak>, noise: Noise) -> Measurements {
   top_volts = peaks.max_by(peak => peak.volts)?.volts else fail Unusable.no_peaks
   if peaks.all(peak => peak.reading is :under_floor) { fail Unusable.nothing_seen }
   if top_volts == 0.0 { fail Unusable.never_driven }
-  Measurements { peaks, noise, top_volts }
+  whole = Spectrum { label: "", start: 0, end: peaks.size }
+  Measurements { peaks, spectra: [whole], is_labeled: false, left_out: [], noise, top_volts }
+}
+
+// Whether these peaks, at an unknown power, would fit every Vpi alike.
+fn says_nothing(peaks: [Peak]) -> Bool {
+  peaks.all(peak => peak.reading is :under_floor)
+    or peaks.all(peak => peak.volts == 0.0)
+    or peaks.all(peak => peak.volts == peaks[0].volts and peak.order == peaks[0].order)
+}
+
+pub fn Measurements.labeled(by_label: Map<Text, List<Peak>>, noise: Noise) -> Measurements {
+  var peaks = List<Peak>(), spectra = List<Spectrum>(), left_out = List<Text>()
+  for label, own in by_label {
+    if says_nothing(own) {
+      left_out.push(label)
+    } else {
+      spectra.push(Spectrum { label, start: peaks.size, end: peaks.size + own.size })
+      peaks.extend(own)
+    }
+  }
+
+  top_volts = peaks.max_by(peak => peak.volts)?.volts else fail Unusable.no_spectrum_left
+  Measurements { peaks, spectra, is_labeled: true, left_out, noise, top_volts }
 }
 
 pub fn Measurements.seen_count(self) -> Int { @peaks.count(peak => peak.reading is :seen(_)) }

@@ -37,3 +37,36 @@ expect parse_rows("1,0,-20\n2,0,-35\n") fails Unusable.nothing_seen
 expect parse_rows("0,0,100\n0,1,0\n") fails Unusable.never_driven
 
 expect Noise { floor: 9.0, background: 3.0, scatter: 0.25 }.deviation(16.0) == 5.0
+
+fn peak(volts: F64, order: Order, height: Height) -> Peak {
+  Peak { volts, order, reading: noise.reading(height) }
+}
+
+test says_nothing {
+  [peak(1.0, 0, 2.9), peak(2.0, 1, 0.0)]                       => true
+  [peak(0.0, 0, 90.0), peak(0.0, 1, 5.0)]                      => true
+  [peak(1.0, 1, 90.0), peak(1.0, 1, 0.0)]                      => true
+  [peak(1.0, 0, 90.0)]                                         => true
+  [peak(1.0, 0, 0.0), peak(1.0, 1, 3.0)]                       => false
+  [peak(0.0, 0, 90.0), peak(1.0, 0, 0.0)]                      => false
+  [peak(1.0, 1, 90.0), peak(1.0, 1, 80.0), peak(2.0, 1, 70.0)] => false
+}
+
+test "a spectrum that's left out leaves only its label" {
+  (first, second): (List<Peak>, List<Peak>) = (
+    [peak(2.0, 0, 90.0), peak(2.0, 1, 0.0)],
+    [peak(0.0, 0, 9.0), peak(1.0, 0, 7.0), peak(1.0, 1, 4.0)],
+  )
+  by_label =
+    Map<Text, List<Peak>>.of_pairs([("z", first), ("lone", [peak(9.0, 0, 50.0)]), ("a", second)])
+  measured = Measurements.labeled(by_label, noise)
+  expect measured.left_out == ["lone"]
+  expect measured.peaks == first + second and measured.top_volts == 2.0
+  expect measured.spectra
+    == [Spectrum { label: "z", start: 0, end: 2 }, Spectrum { label: "a", start: 2, end: 5 }]
+}
+
+expect Measurements.labeled(
+  Map.of_pairs([("lone", [peak(9.0, 0, 50.0)])]),
+  noise,
+) fails Unusable.no_spectrum_left
