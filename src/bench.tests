@@ -2,7 +2,9 @@
 import math { pi }
 import random
 import ./bessel { Order }
+import ./misfit { Fit }
 import ./peaks { Measurements, Noise, Peak }
+import ./search { Trial }
 
 pub const usual_noise = Noise { floor: 3.0, background: 1.0, scatter: 0.02 }
 
@@ -30,7 +32,7 @@ pub fn Bench.height(self, volts: F64, order: Order) -> F64 {
 }
 
 // Measures each order at each voltage.
-pub fn Bench.measure(self, voltages: [F64], orders: [Order]) -> Measurements {
+fn Bench.peaks(self, voltages: [F64], orders: [Order]) -> List<Peak> {
   var found = List<Peak>(), rng = random.new(@seed else 0)
   for volts in voltages {
     for order in orders {
@@ -40,5 +42,32 @@ pub fn Bench.measure(self, voltages: [F64], orders: [Order]) -> Measurements {
     }
   }
 
-  Measurements(found, @noise)
+  found
+}
+
+pub fn Bench.measure(self, voltages: [F64], orders: [Order]) -> Measurements {
+  Measurements(@peaks(voltages, orders), @noise)
+}
+
+// A spectrum that's taken while the laser has `power` times its usual power.
+pub data Scan { power: F64, voltages: List<F64>, orders: List<Order> }
+
+pub fn Bench.measure_drifting(self, scans: [Scan]) -> Measurements {
+  var by_label = Map<Text, List<Peak>>()
+  for i, scan in scans {
+    drifted = Bench {
+      ..self,
+      total: @total * scan.power,
+      seed: @seed.map(seed => seed * scans.size + i),
+    }
+
+    by_label["{i}"] = drifted.peaks(scan.voltages, scan.orders)
+  }
+
+  Measurements.labeled(by_label, @noise)
+}
+
+// A trial of one spectrum.
+pub fn made_up_trial(strength: F64, total: F64, misfit: F64) -> Trial {
+  Trial { strength, fits: [Fit { total, misfit }], misfit }
 }

@@ -1,4 +1,5 @@
-import ./bench { Bench, usual_noise }
+import random
+import ./bench { Bench, Scan, made_up_trial, usual_noise }
 import ./bessel { Bessel, Order }
 import ./peaks { Noise }
 
@@ -49,7 +50,7 @@ test "the valleys cover any short profile, and each has its lowest point as its 
 test "a full sweep leaves one calibration" {
   measured = Bench { strength: 0.75 }.measure([0.5, 1.3, 2.0, 3.1], [0, 1, 2])
   [only] = find(measured, searched).rivals else panic("expected one calibration")
-  expect only.best.strength.is_near(0.75, 1e-7) and only.best.total.is_near(1000.0, 1e-3)
+  expect only.best.strength.is_near(0.75, 1e-7) and only.best.fits[0].total.is_near(1000.0, 1e-3)
   for side in [only.strengths.low, only.strengths.high] {
     expect search.trial(measured, side).misfit.is_near(9.0, 1e-6)
   }
@@ -109,28 +110,31 @@ test "rounding makes no rivals, though the stated noise is smaller than it" {
   expect find(Measurements(measured.peaks + [impossible], noise), weak).rivals.size == 1
 }
 
-// The misfit from its definition, with the total found by a ternary search.
+// The misfit from its definition, with each spectrum's total found by a ternary search.
 fn plain_misfit(measured: Measurements, strength: F64) -> F64 {
-  amplitudes = Bessel.jn(
-    measured.peaks.map(peak => peak.order),
-    measured.peaks.map(peak => strength * peak.volts),
-  )
+  measured.spectra.sum(spectrum => {
+    plain_least(measured.peaks[spectrum.start..spectrum.end], measured.noise, strength)
+  })
+}
+
+fn plain_least(own: [peaks.Peak], noise: Noise, strength: F64) -> F64 {
+  amplitudes = Bessel.jn(own.map(peak => peak.order), own.map(peak => strength * peak.volts))
 
   var low = -10.0, high = 60.0
   for _ in 0..60 {
     third = (high - low) / 3.0
-    first = plain_chi_square(measured, amplitudes, (low + third).exp())
-    second = plain_chi_square(measured, amplitudes, (high - third).exp())
+    first = plain_chi_square(own, noise, amplitudes, (low + third).exp())
+    second = plain_chi_square(own, noise, amplitudes, (high - third).exp())
     if first < second { high -= third } else { low += third }
   }
 
-  plain_chi_square(measured, amplitudes, low.exp())
+  plain_chi_square(own, noise, amplitudes, low.exp())
 }
 
-fn plain_chi_square(measured: Measurements, amplitudes: [F64], total: F64) -> F64 {
-  Noise { floor, background, scatter } = measured.noise
+fn plain_chi_square(own: [peaks.Peak], noise: Noise, amplitudes: [F64], total: F64) -> F64 {
+  Noise { floor, background, scatter } = noise
   var sum = 0.0
-  for i, peak in measured.peaks {
+  for i, peak in own {
     predicted = total * amplitudes[i] * amplitudes[i]
     (height, miss) = match peak.reading {
       :seen(seen) => (F64(seen), predicted - seen)
@@ -155,6 +159,29 @@ test "the calibrations cover just what a plain scan accepts" (plan: Plan, seed: 
     :sweep => bench.measure([0.5, 1.1, 2.0], [0, 1])
   }
 
+  check_against_plain_scan(measured)
+}
+
+// A power from a quarter of the usual one to four times it.
+fn drifted(level: u8) -> F64 { F64(2).pow(F64(level) / 64.0 - 2.0) }
+
+test "they do so too when the power drifts" (plan: Plan, seed: u8, step: u8, levels: [u8; 3]) {
+  set_time_limit(120s)
+  scans = List.filled_by(if plan is :one_spectrum { 1 } else { 3 }, i => {
+    (power, volts) = (drifted(levels[i]), [2.0, 0.5, 1.1][i])
+    match plan {
+      :carrier_only => Scan { power, voltages: [0.0, volts], orders: [0] }
+      :one_spectrum => Scan { power, voltages: [volts], orders: [0, 1, 2] }
+      :sidebands_only => Scan { power, voltages: [volts], orders: [1, 2] }
+      :sweep => Scan { power, voltages: [volts], orders: [0, 1] }
+    }
+  })
+
+  bench = Bench { strength: 0.3 + F64(step) / 100.0, seed: Int(seed) }
+  check_against_plain_scan(bench.measure_drifting(scans))
+}
+
+fn check_against_plain_scan(measured: Measurements) {
   findings = find(measured, Range { low: 0.05, high: 5.0 })
   best = findings.rivals[0].best
   expect (plain_misfit(measured, best.strength) - best.misfit).abs() < 1e-3
@@ -174,7 +201,8 @@ data Hunt { null: u8, closeness: u8, distance: u8, is_above: Bool, is_precise: B
 
 const nulls: List<(Order, F64)> = [(0, first_null), (0, 5.5200781), (1, 3.831706), (2, 5.1356223)]
 
-fn Hunt.finds_the_truth(self) -> Bool {
+// With `powers`, the two readings are taken at each of them, as spectra.
+fn Hunt.finds_the_truth(self, powers: [F64] = []) -> Bool {
   (order, null) = nulls[@null % nulls.size]
   gap = 0.0001 * F64(2).powi(@closeness % 10)
   distance = gap * F64(2).pow(F64(@distance) / 25.5 - 9.0)
@@ -188,7 +216,13 @@ fn Hunt.finds_the_truth(self) -> Bool {
     },
   }
 
-  measured = bench.measure([1.0 - gap / 2.0, 1.0 + gap / 2.0], [order])
+  voltages: List<F64> = [1.0 - gap / 2.0, 1.0 + gap / 2.0]
+  measured = if powers.is_empty() {
+    bench.measure(voltages, [order])
+  } else {
+    bench.measure_drifting(powers.map(power => Scan { power, voltages, orders: [order] }))
+  }
+
   covers(find(measured, Range { low: null - 0.7, high: null + 0.7 }).rivals, bench.strength)
 }
 
@@ -197,6 +231,11 @@ test "a strength that fits exactly is found, however close the voltages and a nu
 ) {
   set_time_limit(120s)
   expect hunt.finds_the_truth()
+}
+
+test "it's found too when the power drifts between such pairs" (hunt: Hunt, level: u8) {
+  set_time_limit(120s)
+  expect hunt.finds_the_truth([drifted(level), 1.0])
 }
 
 // One peak that's read once or several times, and another that has vanished at 1 V. The search may
@@ -317,8 +356,8 @@ test "a peak under the floor counts only against the fits that predict a taller 
   after = Measurements(before.peaks + [limit], before.noise)
   kept = find(after, weak).rivals
   for rival in find(before, weak).rivals {
-    Trial { strength, total, misfit } = rival.best
-    predicted = Bench { strength, total }.height(limit.volts, limit.order)
+    Trial { strength, fits, misfit } = rival.best
+    predicted = Bench { strength, total: fits[0].total }.height(limit.volts, limit.order)
     rescored = search.trial(after, strength).misfit
     if predicted <= before.noise.floor {
       expect rescored.is_near(misfit, 1e-9) and covers(kept, strength)
@@ -392,8 +431,8 @@ test "unseen peaks don't move the line between a good fit and a poor one" {
   seen = Bench { strength: 0.9 }.measure([1.0, 2.0], [0, 1, 2])
   unseen = List.filled(each(0, 1000), peaks.Peak { volts: 1.0, order: 20, reading: :under_floor })
   measured = Measurements(seen.peaks + unseen, seen.noise)
-  expect not is_poor_fit(measured, Trial { strength: 0.9, total: 1000.0, misfit: 22.0 })
-  expect is_poor_fit(measured, Trial { strength: 0.9, total: 1000.0, misfit: 23.0 })
+  expect not is_poor_fit(measured, made_up_trial(0.9, total: 1000.0, misfit: 22.0))
+  expect is_poor_fit(measured, made_up_trial(0.9, total: 1000.0, misfit: 23.0))
 }
 
 test "a stray peak is only excused if noise could have lifted it over the floor" {
@@ -403,4 +442,63 @@ test "a stray peak is only excused if noise could have lifted it over the floor"
   stray = peaks.Peak { volts: 1.0, order: 20, reading: :seen(height) }
   measured = Measurements(clean.peaks + [stray], noise)
   expect is_poor_fit(measured, search.trial(measured, 0.9)) == is_poor
+}
+
+// A spectrum at any of 31 voltages, with from a thousandth to a billion times the usual power.
+data Shot { volts: u8, power: u8, orders: u8 }
+
+fn Shot.scan(self) -> Scan {
+  Scan {
+    power: F64(10).pow(F64(@power) / 21.25 - 3.0),
+    voltages: [F64(@volts % 31) / 10.0],
+    orders: List.filled_by(1 + Int(@orders % 4), n => n + Int(@orders / 4 % 3)),
+  }
+}
+
+test "no change of power makes a poor fit, or loses the true strength" (
+  shots: [Shot; 4],
+  step: u8,
+) {
+  set_time_limit(120s)
+  bench = Bench { strength: 0.3 + F64(step) / 100.0 }
+  usual = Scan { power: 1.0, voltages: [1.0], orders: [0, 1] }
+  measured = bench.measure_drifting(shots.map(shot => shot.scan()) + [usual])
+  rivals = find(measured, Range { low: 0.05, high: 3.0 }).rivals
+  expect covers(rivals, bench.strength)
+  expect not is_poor_fit(measured, rivals[0].best)
+}
+
+test "noisy sweeps whose power drifts by 5% are seldom poor fits, and keep the true strength" {
+  set_time_limit(120s)
+  var poor = 0, lost = 0, rng = random.new(1)
+  for seed in 0..100 {
+    scans = [0.5, 1.2, 2.0, 3.1].map(volts => {
+      Scan { power: 1.0 + 0.05 * rng.normal(), voltages: [volts], orders: [2, 1, 0, 1, 2] }
+    })
+
+    measured = Bench { strength: 0.924, seed }.measure_drifting(scans)
+    rivals = find(measured, searched).rivals
+    if is_poor_fit(measured, rivals[0].best) { poor += 1 }
+    if not covers(rivals, 0.924) { lost += 1 }
+  }
+
+  expect poor <= 1 and lost <= 2
+}
+
+// Order 2 has 0.9% of the light, so it's only a lift if it's seen in the dim spectrum.
+test "a faint peak is judged to be lifted by its own spectrum's total" {
+  (stray_total, is_poor) = each((100.0, false), (1000.0, true))
+  var by_label = Map<Text, List<peaks.Peak>>()
+  for total in each([100.0, 1000.0], [1000.0, 100.0]) {
+    var own =
+      Bench { strength: 0.9, total }.measure([1.0], [0, 1] + List<Order>.filled(20, 9)).peaks
+    if total == stray_total {
+      own.push(peaks.Peak { volts: 1.0, order: 2, reading: :seen(4.0) })
+    }
+
+    by_label["{total}"] = own
+  }
+
+  measured = Measurements.labeled(by_label, usual_noise)
+  expect is_poor_fit(measured, Trial { ..search.trial(measured, 0.9), misfit: 22.0 }) == is_poor
 }

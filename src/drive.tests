@@ -1,11 +1,10 @@
-import ./bench { plain_jn }
+import ./bench { made_up_trial, plain_jn }
 import ./bessel { Bessel }
-import ./search { Trial }
 
 // A modulator of about one radian per volt, so that a voltage is a depth.
 fn calibrated(uncertainty: F64 = 0.0) -> Calibration {
   Calibration {
-    best: Trial { strength: 1.0, total: 1.0, misfit: 0.0 },
+    best: made_up_trial(1.0, total: 1.0, misfit: 0.0),
     strengths: Range { low: 1.0 - uncertainty, high: 1.0 + uncertainty },
   }
 }
@@ -116,7 +115,7 @@ data Modulator { strength: u8, spread: u8 }
 fn Modulator.calibration(self) -> Calibration {
   (strength, spread) = (0.5 + F64(@strength) / 100.0, F64(@spread) / 5000.0)
   Calibration {
-    best: Trial { strength, total: 1.0, misfit: 0.0 },
+    best: made_up_trial(strength, total: 1.0, misfit: 0.0),
     strengths: Range { low: strength * (1.0 - spread), high: strength * (1.0 + spread / 2.0) },
   }
 }

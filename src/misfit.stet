@@ -151,6 +151,16 @@ pub fn best(peaks: [Peak], noise: Noise, shares: [Range]) -> Fit {
   Fit { total, misfit: with_total(peaks, noise, shares, total) }
 }
 
+// Fits each spectrum with a total of its own.
+pub fn best_for_each(measured: Measurements, shares: [Range]) -> List<Fit> {
+  require shares.size == measured.peaks.size
+
+  measured.spectra.map(spectrum => {
+    (start, end) = (spectrum.start, spectrum.end)
+    best(measured.peaks[start..end], measured.noise, shares[start..end])
+  })
+}
+
 // The totals that keep the misfit within `threshold`, or just the best one if none does.
 pub fn totals_within(peaks: [Peak], noise: Noise, shares: [Range], threshold: F64) -> Range {
   require shares.size == peaks.size

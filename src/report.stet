@@ -38,7 +38,7 @@ fn calibration_row(index: Int, rival: Calibration) -> List<Text> {
     significant(vpi, digits),
     "{significant(low, digits)} to {significant(high, digits)}",
     significant(rival.best.strength, digits),
-    significant(rival.best.total, 4),
+    significant(rival.best.lowest_total(), 4),
     rival.best.misfit.to_fixed(2),
   ]
 }

@@ -1,5 +1,5 @@
+import ./bench { made_up_trial }
 import ./bessel { Range }
-import ./search { Trial }
 
 test "a voltage is printed exactly" (units: u64) {
   volts = Volts.units(Int(units / 2))
@@ -27,7 +27,7 @@ test "a proposal names its peak, and only says that no ranges overlap if none do
 
 fn rival(low: F64, high: F64) -> Calibration {
   Calibration {
-    best: Trial { strength: (low + high) / 2.0, total: 1000.0, misfit: 0.0 },
+    best: made_up_trial((low + high) / 2.0, total: 1000.0, misfit: 0.0),
     strengths: Range { low, high },
   }
 }

@@ -4,7 +4,7 @@
 // cells, a cell is dropped only if a bound shows that nothing in it fits comparably well, and
 // what's left is cut finer.
 import ./bessel { Bessel, Order, Range }
-import ./misfit
+import ./misfit { Fit }
 import ./peaks { Measurements }
 
 // How far a chi-square can be above the best one and still be comparable: three standard
@@ -23,7 +23,12 @@ const max_cell_depth = 0.005
 // A peak is steady across a cell if its amplitude changes by no more than this part of itself.
 const steady_change = 0.1
 
-pub data Trial { strength: F64, total: F64, misfit: F64 }
+// `fits` has one for each spectrum, and `misfit` is the sum of theirs.
+pub data Trial { strength: F64, fits: List<Fit>, misfit: F64 }
+
+pub fn Trial.lowest_total(self) -> F64 {
+  @fits.min_by(fit => fit.total)?.total else panic("there's a spectrum")
+}
 
 fn amplitudes(measured: Measurements, strength: F64) -> List<F64> {
   claim any Bessel.jn(orders, depths) returned answer {
@@ -40,14 +45,27 @@ fn squared(amplitudes: [F64]) -> List<Range> {
   amplitudes.map(amplitude => Range.at(amplitude * amplitude))
 }
 
-// Whether the misfit is the chi-square of these amplitudes, at the trial's total.
+// Whether each spectrum's misfit is the chi-square of its amplitudes at its own total, and they add
+// up to the trial's.
 spec fn Trial.has_misfit_of(self, measured: Measurements, amplitudes: [F64]) -> Bool {
   shares = amplitudes.map(amplitude => amplitude * amplitude)
   shares.size == measured.peaks.size
-    and identical(
-      @misfit,
-      misfit.chi_square(measured.peaks, measured.noise, shares, @total, shares.size),
-    )
+    and @fits.size == measured.spectra.size
+    and identical(@misfit, @fits.sum(fit => fit.misfit))
+    and every i, fit in @fits {
+      (start, end) = (measured.spectra[i].start, measured.spectra[i].end)
+      start <= end <= shares.size
+        and identical(
+          fit.misfit,
+          misfit.chi_square(
+            measured.peaks[start..end],
+            measured.noise,
+            shares[start..end],
+            fit.total,
+            end - start,
+          ),
+        )
+    }
 }
 
 spec fn asks_for(measured: Measurements, strength: F64, orders: [Order], depths: [F64]) -> Bool {
@@ -68,8 +86,9 @@ pub spec fn Trial.is_scored(self, measured: Measurements) -> Bool {
 fn trial_of(measured: Measurements, strength: F64, amplitudes: [F64]) -> Trial {
   claim identical(result.strength, strength) and result.has_misfit_of(measured, amplitudes)
 
-  fit = misfit.best(measured.peaks, measured.noise, squared(amplitudes))
-  Trial { strength, total: fit.total, misfit: fit.misfit }
+  fits = misfit.best_for_each(measured, squared(amplitudes))
+  sum = fits.sum(fit => fit.misfit)
+  Trial { strength, fits, misfit: sum }
 }
 
 pub fn trial(measured: Measurements, strength: F64) -> Trial {
@@ -78,13 +97,23 @@ pub fn trial(measured: Measurements, strength: F64) -> Trial {
   trial_of(measured, strength, amplitudes(measured, strength))
 }
 
-// The height that a trial predicts for each peak.
+// The height that a trial predicts for each peak, from its own spectrum's total.
 pub fn heights(measured: Measurements, tried: Trial) -> List<F64> {
-  amplitudes(measured, tried.strength).map(amplitude => tried.total * amplitude * amplitude)
+  found = amplitudes(measured, tried.strength)
+  var predicted = List<F64>()
+  for i, spectrum in measured.spectra {
+    for amplitude in found[spectrum.start..spectrum.end] {
+      predicted.push(tried.fits[i].total * amplitude * amplitude)
+    }
+  }
+
+  predicted
 }
 
 // The totals that fit within `threshold` at this strength.
 pub fn totals_within(measured: Measurements, strength: F64, threshold: F64) -> Range {
+  require not measured.is_labeled
+
   misfit.totals_within(
     measured.peaks,
     measured.noise,
@@ -93,8 +122,10 @@ pub fn totals_within(measured: Measurements, strength: F64, threshold: F64) -> R
   )
 }
 
-// The strength and the total use up two of the peaks that were seen.
-pub fn degrees_of_freedom(measured: Measurements) -> F64 { F64(max(measured.seen_count() - 2, 1)) }
+// The strength uses up one of the peaks that were seen, and so does each spectrum's total.
+pub fn degrees_of_freedom(measured: Measurements) -> F64 {
+  F64(max(measured.seen_count() - measured.spectra.size - 1, 1))
+}
 
 // The largest misfit that's comparable with `best`. If the peaks scatter more than their stated
 // noise, the margin grows to match, so that understating the noise can't hide a rival.
@@ -135,13 +166,22 @@ fn strength_at(searched: Range, position: Int) -> F64 {
 // Cell i lies between trials i and i + 1, and no strength in it has a misfit under bounds[i].
 data Sweep { trials: List<Trial>, bounds: List<F64>, is_steady: List<Bool> }
 
-// Whether every peak that counts is steady between two sets of amplitudes. An unseen peak only
-// counts if `total` would lift it over the floor.
-fn are_steady(measured: Measurements, first: [F64], second: [F64], total: F64) -> Bool {
-  for i, peak in measured.peaks {
-    (least, most) = (min(first[i].abs(), second[i].abs()), max(first[i].abs(), second[i].abs()))
-    counts = peak.reading is :seen(_) or total * most * most > measured.noise.floor
-    if counts and (second[i] - first[i]).abs() > steady_change * least { return false }
+// Whether every peak that counts is steady between the amplitudes of two trials. An unseen peak
+// only counts if its spectrum's total in either one would lift it over the floor.
+fn are_steady(
+  measured: Measurements,
+  first: [F64],
+  second: [F64],
+  left: Trial,
+  right: Trial,
+) -> Bool {
+  for at, spectrum in measured.spectra {
+    total = max(left.fits[at].total, right.fits[at].total)
+    for i in spectrum.start..spectrum.end {
+      (least, most) = (min(first[i].abs(), second[i].abs()), max(first[i].abs(), second[i].abs()))
+      counts = measured.peaks[i].reading is :seen(_) or total * most * most > measured.noise.floor
+      if counts and (second[i] - first[i]).abs() > steady_change * least { return false }
+    }
   }
 
   true
@@ -163,13 +203,9 @@ fn sweep(measured: Measurements, searched: Range, stretch: Stretch) -> Sweep {
       })
 
       // Counting the edges means that rounding can't drop the cell beside the best trial.
-      bounds.push(
-        min(
-          misfit.best(measured.peaks, measured.noise, shares).misfit,
-          min(left.misfit, right.misfit),
-        )
-      )
-      is_steady.push(are_steady(measured, previous, current, max(left.total, right.total)))
+      bound = misfit.best_for_each(measured, shares).sum(fit => fit.misfit)
+      bounds.push(min(bound, min(left.misfit, right.misfit)))
+      is_steady.push(are_steady(measured, previous, current, left, right))
     }
 
     trials.push(right)

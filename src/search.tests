@@ -1,4 +1,4 @@
-import ./bench { Bench }
+import ./bench { Bench, Scan, made_up_trial }
 import ./peaks { Noise, Peak }
 
 const searched = Range { low: 0.01, high: 10.0 }
@@ -28,7 +28,7 @@ test "the search closes in on the true strength, however precise the peaks are" 
 test "the heights are the ones that the bench would give" {
   bench = Bench { strength: 1.2345, total: 700.0 }
   measured = bench.measure([1.0, 3.0], [0, 1, 2])
-  predicted = heights(measured, Trial { strength: 1.2345, total: 700.0, misfit: 0.0 })
+  predicted = heights(measured, made_up_trial(1.2345, total: 700.0, misfit: 0.0))
   for i, peak in measured.peaks {
     expect predicted[i].is_near(bench.height(peak.volts, peak.order), 1e-9)
   }
@@ -66,4 +66,42 @@ test "two readings of one peak that disagree slightly aren't chased without end"
   noise = Noise { floor: 1e-6, background: 1e-7, scatter: 0.0 }
   readings = [100.0, 100.00001].map(height => Peak { volts: 1.0, order: 1, reading: :seen(height) })
   expect profile(Measurements(readings, noise), searched).size < 10_000
+}
+
+const dim_and_bright: List<Scan> = [
+  Scan { power: 0.5, voltages: [1.0], orders: [0, 1, 5] },
+  Scan { power: 40.0, voltages: [2.0, 3.0], orders: [0, 1] },
+]
+
+test "each spectrum gets its own total, and its heights come from that" {
+  bench = Bench { strength: 0.9 }
+  measured = bench.measure_drifting(dim_and_bright)
+  tried = trial(measured, 0.9)
+  expect tried.fits.map(fit => fit.total.round_to(6)) == [500.0, 40_000.0]
+  expect tried.lowest_total() == tried.fits[0].total and tried.misfit < 1e-15
+  predicted = heights(measured, tried)
+  for i, peak in measured.peaks {
+    power = if i < 3 { 0.5 } else { 40.0 }
+    expect predicted[i].is_near(power * bench.height(peak.volts, peak.order), 1e-6)
+  }
+}
+
+test "each spectrum uses up a degree of freedom, and one is always left" {
+  bench = Bench { strength: 0.9 }
+  expect degrees_of_freedom(bench.measure_drifting(dim_and_bright)) == 3.0
+  expect degrees_of_freedom(bench.measure_drifting(dim_and_bright[1..])) == 2.0
+  expect degrees_of_freedom(bench.measure_drifting(dim_and_bright[..1])) == 1.0
+}
+
+test "an unseen peak is only unsteady if its own spectrum's total could lift it" {
+  measured = Bench { strength: 0.9 }.measure_drifting(dim_and_bright)
+  (totals, is_steady) = each(([100.0, 1e6], true), ([1e6, 100.0], false))
+  tried = Trial {
+    strength: 0.9,
+    fits: totals.map(total => Fit { total, misfit: 0.0 }),
+    misfit: 0.0,
+  }
+
+  moved = List.filled_by(7, i => if i == 2 { 0.1 } else { 0.05 })
+  expect are_steady(measured, List.filled(7, 0.05), moved, tried, tried) == is_steady
 }

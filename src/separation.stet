@@ -31,7 +31,7 @@ fn outline(measured: Measurements, rival: Calibration, threshold: F64) -> Outlin
   (low, best, high) = (rival.strengths.low, rival.best.strength, rival.strengths.high)
   strengths = [low, (low + best) / 2.0, best, (best + high) / 2.0, high]
   totals = strengths.map(strength => search.totals_within(measured, strength, threshold))
-  Outline { best_total: rival.best.total, strengths, totals }
+  Outline { best_total: rival.best.lowest_total(), strengths, totals }
 }
 
 // `amplitudes` are the new peak's, at each of the outline's strengths.

@@ -33,7 +33,7 @@ test "whichever rival is right, the proposed peak leaves just that one" {
   proposal = propose(measured, findings, usual_generator)
   expect findings.rivals.size == 3 and proposal.pairs_apart == 3
   for index, truth in findings.rivals {
-    bench = Bench { strength: truth.best.strength, total: truth.best.total }
+    bench = Bench { strength: truth.best.strength, total: truth.best.fits[0].total }
     height = bench.height(F64(proposal.volts), proposal.order)
     forecast = proposal.forecasts[index].heights
     expect forecast.low <= max(height, measured.noise.floor) <= forecast.high
