@@ -1,6 +1,7 @@
 // Puts an analysis into words.
 import unicode
 import ./analysis { Analysis }
+import ./bessel { Order }
 import ./calibration { Calibration, invert }
 import ./drive { Recommendation, Verdict }
 import ./figures { significant }
@@ -96,28 +97,60 @@ fn forecast_row(index: Int, forecast: Forecast, floor: F64) -> List<Text> {
   ]
 }
 
-fn next_measurement(proposal: Proposal, floor: F64) -> Text {
+fn paired_forecast_row(index: Int, forecast: Forecast) -> List<Text> {
+  (low, high) = (forecast.heights.low, forecast.heights.high)
+  digits = figures.needed(high, high - low)
+  [
+    "{index + 1}",
+    "{significant(forecast.expected, digits)}%",
+    "{significant(low, digits)}% to {significant(high, digits)}%",
+  ]
+}
+
+fn separation_verdict(proposal: Proposal) -> Text {
   count = proposal.forecasts.size
   pairs = count * (count - 1) / 2
+  if proposal.pairs_apart == pairs {
+    "No two of these ranges overlap."
+  } else if proposal.pairs_apart > 0 {
+    "This separates {proposal.pairs_apart} of the {pairs} pairs, so it may take another round."
+  } else if proposal.paired_with is none {
+    "No single peak was found that's sure to separate any of them. This one comes closest."
+  } else {
+    "No two peaks were found that are sure to separate any of them. These come closest."
+  }
+}
+
+fn next_peak(proposal: Proposal, floor: F64) -> Text {
+  forecasts = proposal.forecasts
   peak = if proposal.order == 0 { "the carrier (order 0)" } else { "order {proposal.order}" }
   heights = columns(
     ["#", "expected height", "range"],
-    List.filled_by(count, index => forecast_row(index, proposal.forecasts[index], floor)),
+    List.filled_by(forecasts.size, index => forecast_row(index, forecasts[index], floor)),
   )
 
-  verdict = if proposal.pairs_apart == pairs {
-    "No two of these ranges overlap."
-  } else if proposal.pairs_apart == 0 {
-    "No single peak was found that's sure to separate any of them. This one comes closest."
+  "{peak} at {exact(proposal.volts)}, add it to the file and run again:\n{heights}"
+}
+
+fn next_pair(proposal: Proposal, second: Order) -> Text {
+  forecasts = proposal.forecasts
+  peaks = "orders {proposal.order} and {second}"
+  shares = columns(
+    ["#", "order {proposal.order} / sum", "range"],
+    List.filled_by(forecasts.size, index => paired_forecast_row(index, forecasts[index])),
+  )
+
+  "{peaks} at {exact(proposal.volts)}, add them as one new spectrum and run again:\n{shares}"
+}
+
+fn next_measurement(proposal: Proposal, floor: F64) -> Text {
+  what = if proposal.paired_with is some(second) {
+    next_pair(proposal, second)
   } else {
-    "This separates {proposal.pairs_apart} of the {pairs} pairs, so it may take another round."
+    next_peak(proposal, floor)
   }
 
-  """
-    To tell them apart, measure {peak} at {exact(proposal.volts)}, add it to the file and run again:
-    {heights}{verdict}
-
-    """
+  "To tell them apart, measure {what}{separation_verdict(proposal)}\n"
 }
 
 fn percent(share: F64) -> Text { "{significant(share * 100.0, 3)}%" }

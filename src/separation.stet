@@ -1,4 +1,5 @@
-// Chooses the one further peak whose height would best tell rival calibrations apart.
+// Chooses the one further peak whose height would best tell rival calibrations apart. If the power
+// drifts between spectra, one height says nothing, so it chooses two peaks to compare.
 import ./bessel { Bessel, Order, Range }
 import ./calibration { Calibration, Findings }
 import ./generator { Generator, Volts }
@@ -14,24 +15,35 @@ const allowed_deviations = 2.0
 const fineness = 200
 
 // What the new peak would read if one calibration were right, with its range and the noise allowed
-// for. All heights under the floor look alike, so they count as the floor.
+// for. All heights under the floor look alike, so they count as the floor. If the peak is paired
+// with another, its heights are percentages of their sum.
 pub data Forecast { expected: F64, heights: Range }
 
 pub data Proposal {
   volts: Volts,
   order: Order,
-  forecasts: List<Forecast>,  // One for each rival.
-  pairs_apart: Int,           // How many pairs of forecasts don't overlap.
+  paired_with: Order? = none,  // A higher order, to measure at the same power.
+  forecasts: List<Forecast>,   // One for each rival.
+  pairs_apart: Int,            // How many pairs of forecasts don't overlap.
 }
 
-// Five strengths across a calibration's range, and the totals that fit at each.
+// Five strengths across a calibration's range, and the totals that fit at each. A new spectrum's
+// power isn't known, so it's taken to be the lowest so far.
 data Outline { best_total: F64, strengths: [F64; 5], totals: List<Range> }
 
 fn outline(measured: Measurements, rival: Calibration, threshold: F64) -> Outline {
   (low, best, high) = (rival.strengths.low, rival.best.strength, rival.strengths.high)
   strengths = [low, (low + best) / 2.0, best, (best + high) / 2.0, high]
-  totals = strengths.map(strength => search.totals_within(measured, strength, threshold))
-  Outline { best_total: rival.best.lowest_total(), strengths, totals }
+  best_total = rival.best.lowest_total()
+  totals = strengths.map(strength => {
+    if measured.is_labeled {
+      Range.at(best_total)
+    } else {
+      search.totals_within(measured, strength, threshold)
+    }
+  })
+
+  Outline { best_total, strengths, totals }
 }
 
 // `amplitudes` are the new peak's, at each of the outline's strengths.
@@ -66,6 +78,34 @@ fn forecast_all(outlines: [Outline], volts: F64, order: Order, noise: Noise) -> 
     outlines.size,
     i => outlines[i].forecast(volts, amplitudes[5 * i..5 * i + 5], noise),
   )
+}
+
+// Written this way, rounding can't make a taller `first` or a shorter `second` give less.
+fn percent_of_sum(first: F64, second: F64) -> F64 { 100.0 / (1.0 + second / first) }
+
+// A peak that may be under the floor may be as low as 0.
+fn Forecast.lowest(self, floor: F64) -> F64 {
+  if @heights.low < floor { 0.0 } else { @heights.low }
+}
+
+fn Forecast.beside(self, second: Forecast, floor: F64) -> Forecast {
+  Forecast {
+    expected: percent_of_sum(@expected, second.expected),
+    heights: Range {
+      low: percent_of_sum(@lowest(floor), second.heights.high),
+      high: percent_of_sum(@heights.high, second.lowest(floor)),
+    },
+  }
+}
+
+// A peak that could be proposed, alone or as the first of a pair.
+data Choice { order: Order, paired_with: Order? }
+
+fn Choice.forecasts(self, outlines: [Outline], volts: F64, noise: Noise) -> List<Forecast> {
+  firsts = forecast_all(outlines, volts, @order, noise)
+  second_order = @paired_with else return firsts
+  seconds = forecast_all(outlines, volts, second_order, noise)
+  List.filled_by(outlines.size, i => firsts[i].beside(seconds[i], noise.floor))
 }
 
 // The distance between two forecasts, over how far they reach toward each other. It's above 1 if
@@ -109,6 +149,18 @@ fn orders_to_try(measured: Measurements) -> List<Order> {
   orders.keys()
 }
 
+fn choices_to_try(measured: Measurements) -> List<Choice> {
+  if not measured.is_labeled {
+    return orders_to_try(measured).map(order => Choice { order, paired_with: none })
+  }
+
+  [
+    Choice { order: 0, paired_with: 1 },
+    Choice { order: 0, paired_with: 2 },
+    Choice { order: 1, paired_with: 2 },
+  ]
+}
+
 fn next_setting(steps: Int, last_step: Int) -> Int {
   require 0 <= steps < last_step
   claim steps < result <= last_step
@@ -119,17 +171,21 @@ fn next_setting(steps: Int, last_step: Int) -> Int {
   steps + min(max(steps / fineness, 1), last_step - steps)
 }
 
-// Prefers the peak that parts the most pairs of rivals, and then the one whose closest neighbors
-// are furthest apart.
+// Prefers the choice that parts the most pairs of rivals, and then the one whose closest neighbors
+// are furthest apart. A tie goes to the one that's tried first.
 pub fn propose(measured: Measurements, findings: Findings, generator: Generator) -> Proposal {
   claim generator.allows(result.volts)
   claim can_measure(measured, result.order)
 
-  // No peak that was tried parts more pairs.
+  // It's two of the orders 0, 1 and 2 if the power may drift, and otherwise one peak.
+  claim (result.paired_with is not none) == measured.is_labeled
+  claim if result.paired_with is some(second) { result.order < second <= 2 }
+
+  // No choice that was tried parts more pairs.
   claim every merit(_) returned scored { scored.pairs_apart <= result.pairs_apart }
 
   outlines = findings.rivals.map(rival => outline(measured, rival, findings.threshold))
-  orders = orders_to_try(measured)
+  choices = choices_to_try(measured)
   last_step = generator.last_step()
   var best = Proposal { volts: 0, order: 0, forecasts: [], pairs_apart: 0 }
   var best_merit: Merit? = none, steps = 0
@@ -139,11 +195,12 @@ pub fn propose(measured: Measurements, findings: Findings, generator: Generator)
     invariant if best_merit is none { merit never called }
 
     volts = generator.volts_at(steps)
-    for order in orders {
-      forecasts = forecast_all(outlines, F64(volts), order, measured.noise)
+    for choice in choices {
+      forecasts = choice.forecasts(outlines, F64(volts), measured.noise)
       scored = merit(forecasts)
       if best_merit is some(earlier) and not scored.beats(earlier) { continue }
-      best = Proposal { volts, order, forecasts, pairs_apart: scored.pairs_apart }
+      Choice { order, paired_with } = choice
+      best = Proposal { volts, order, paired_with, forecasts, pairs_apart: scored.pairs_apart }
       best_merit = scored
     }
 

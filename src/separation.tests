@@ -1,4 +1,4 @@
-import ./bench { Bench }
+import ./bench { Bench, Scan, usual_noise }
 import ./peaks { Peak }
 
 const searched = Range { low: 0.01, high: 2.6 }
@@ -159,4 +159,103 @@ test "a forecast holds what any fit in its rival's range predicts" (survey: Surv
 
 test "it does so too where the greatest total lies between two samples" {
   check_forecasts(Survey { strength: 8, order: 0, seed: 10 }.measure())
+}
+
+fn percentages(first: Forecast, second: Forecast) -> List<F64> {
+  paired = first.beside(second, 3.0)
+  [paired.heights.low, paired.expected, paired.heights.high].map(percent => percent.round_to(9))
+}
+
+test "a percentage runs between opposite ends of two ranges, which start at 0 under the floor" {
+  expect percentages(around(30.0, 10.0), around(70.0, 10.0)) == [20.0, 30.0, 40.0]
+  expect percentages(around(5.0, 2.0), around(95.0, 2.0)) == [3.0, 5.0, 7.0]
+  expect percentages(around(4.0, 2.0), around(96.0, 2.0)) == [0.0, 4.0, 6.0]
+  expect percentages(around(96.0, 2.0), around(4.0, 2.0)) == [94.0, 96.0, 100.0]
+  expect percentages(around(3.0, 2.0), around(3.0, 2.0)) == [0.0, 50.0, 100.0]
+}
+
+const two_peaks = Scan { power: 1.0, voltages: [2.2], orders: [0, 1] }
+
+test "whichever rival is right, the proposed pair leaves just that one, at another power too" {
+  measured = Bench { strength: 0.92 }.measure_drifting([two_peaks])
+  findings = calibration.find(measured, searched)
+  proposal = propose(measured, findings, usual_generator)
+  expect findings.rivals.size == 3 and proposal.pairs_apart == 3
+  (volts, index) = (F64(proposal.volts), each(0..3))
+  orders: List<Order> = [proposal.order, proposal.paired_with else panic("expected a pair")]
+  truth = findings.rivals[index].best
+  bench = Bench { strength: truth.strength, total: truth.fits[0].total }
+  heights = orders.map(order => bench.height(volts, order))
+  forecast = proposal.forecasts[index].heights
+  expect forecast.low <= 100.0 * heights[0] / heights.sum() <= forecast.high
+
+  new = Scan { power: each(0.7, 1.0, 30.0), voltages: [volts], orders }
+  left = calibration.find(bench.measure_drifting([two_peaks, new]), searched).rivals
+  expect left.size == 1 and left[0].best.strength.is_near(truth.strength, 1e-4)
+}
+
+test "a tie between pairs goes to the lowest voltage and orders" {
+  measured = Bench { strength: 0.92 }.measure_drifting([two_peaks])
+  found = calibration.find(measured, searched)
+  twins = Findings { ..found, rivals: List.filled(2, found.rivals[0]) }
+  proposal = propose(measured, twins, usual_generator)
+  expect proposal.volts == 0 and proposal.order == 0 and proposal.paired_with == 1
+}
+
+// One peak's lowest, expected and highest heights at a fixed total, with the usual floor of 3.
+fn plain_heights(rival: Calibration, total: F64, volts: F64, order: Order) -> [F64; 3] {
+  (low, best, high) = (rival.strengths.low, rival.best.strength, rival.strengths.high)
+  depths =
+    [low, (low + best) / 2.0, best, (best + high) / 2.0, high].map(strength => strength * volts)
+  amplitudes = Bessel.jn(List.filled(5, order), depths)
+  var least = F64.infinity(), most = 3.0
+  for i in 0..4 {
+    shares = bessel.share_between(amplitudes[i], amplitudes[i + 1], depths[i + 1] - depths[i])
+    least = min(least, total * shares.low)
+    most = max(most, total * shares.high)
+  }
+
+  least -= 2.0 * usual_noise.deviation(least)
+  most += 2.0 * usual_noise.deviation(most)
+  [if least < 3.0 { 0.0 } else { least }, max(total * amplitudes[2].powi(2), 3.0), most]
+}
+
+fn plain_pair(rival: Calibration, volts: F64, orders: (Order, Order)) -> Forecast {
+  total = rival.best.fits.map(fit => fit.total).min() else panic("expected a spectrum")
+  (a, b) =
+    (plain_heights(rival, total, volts, orders.0), plain_heights(rival, total, volts, orders.1))
+  Forecast {
+    expected: 100.0 * a[1] / (a[1] + b[1]),
+    heights: Range { low: 100.0 * a[0] / (a[0] + b[2]), high: 100.0 * a[2] / (a[2] + b[0]) },
+  }
+}
+
+test "no step and pair of orders do better than the proposed pair" (
+  survey: Survey,
+  power: u8,
+  steps: u8,
+) {
+  set_time_limit(120s)
+  bench = Bench { strength: 0.8 + F64(survey.strength) / 150.0, seed: Int(survey.seed) }
+  measured = bench.measure_drifting([two_peaks, Scan { ..two_peaks, power: F64(power) / 100.0 }])
+  findings = calibration.find(measured, searched)
+  step = Volts(0.02)
+  proposal = propose(measured, findings, Generator { step, limit: step * Int(steps) + 0.001 })
+  second = proposal.paired_with else panic("expected a pair")
+  for i, forecast in proposal.forecasts {
+    plain = plain_pair(findings.rivals[i], F64(proposal.volts), (proposal.order, second))
+    expect forecast.expected.is_near(plain.expected, 1e-9)
+    expect forecast.heights.low.is_near(plain.heights.low, 1e-9)
+    expect forecast.heights.high.is_near(plain.heights.high, 1e-9)
+  }
+
+  (pairs_apart, least_clearance) = plain_merit(proposal.forecasts)
+  expect proposal.forecasts.size == findings.rivals.size and proposal.pairs_apart == pairs_apart
+  pairs: List<(Order, Order)> = [(0, 1), (0, 2), (1, 2)]
+  for setting in 0..=Int(steps) {
+    for orders in pairs {
+      forecasts = findings.rivals.map(rival => plain_pair(rival, F64(step * setting), orders))
+      expect plain_merit(forecasts) <= (pairs_apart, least_clearance + 1e-9)
+    }
+  }
 }
