@@ -1,5 +1,7 @@
 // The measured peaks, and how they're read from CSV.
 import csv
+import format
+import unicode
 import ./bessel { Order, max_order }
 
 // These ranges take any unit, and keep the fit's squares and ratios finite.
@@ -105,11 +107,30 @@ spec fn Peak.is_from(self, row: Row, floor: F64) -> Bool {
   }
 }
 
+fn Row.peak(self, noise: Noise) -> Peak {
+  Peak { volts: @volts, order: @order.abs(), reading: noise.reading(@height) }
+}
+
+type Label = Text
+  where not it.is_blank() and not it.has_controls(), "can't be blank or have a control character"
+
+data LabeledRow { row: format.Flat<Row>, spectrum: Label }
+LabeledRow is csv.Csv
+
+fn read_labeled_rows(text: Str) -> List<LabeledRow> {
+  csv.decode<LabeledRow>(text, ',', csv.RecordOptions { trim_cells: true })
+}
+
+// An optional field wouldn't tell a missing column from a blank label.
+fn has_spectrum_column(text: Str) -> Bool {
+  csv.named_reader(text, ',').names.any(name => name.trim_chars(ascii_set(" \t")) == "spectrum")
+}
+
 pub fn parse(text: Str, noise: Noise) -> Measurements {
   claim if succeeds { identical(result.noise, noise) }
 
   // Each row becomes a peak, which keeps no height that's under the floor.
-  claim if succeeds {
+  claim if succeeds and not result.is_labeled {
     any read_rows(given) returned rows {
       given == text
         and result.peaks.size == rows.size
@@ -117,11 +138,14 @@ pub fn parse(text: Str, noise: Noise) -> Measurements {
     }
   }
 
-  peaks = read_rows(text).map(row => Peak {
-    volts: row.volts,
-    order: row.order.abs(),
-    reading: noise.reading(row.height),
-  })
+  if not has_spectrum_column(text) {
+    return Measurements(read_rows(text).map(row => row.peak(noise)), noise)
+  }
 
-  Measurements(peaks, noise)
+  var by_label = Map<Text, List<Peak>>()
+  for labeled in read_labeled_rows(text) {
+    by_label.get_or_insert(unicode.trim(labeled.spectrum), []).push(labeled.row.value.peak(noise))
+  }
+
+  Measurements.labeled(by_label, noise)
 }

@@ -70,3 +70,42 @@ expect Measurements.labeled(
   Map.of_pairs([("lone", [peak(9.0, 0, 50.0)])]),
   noise,
 ) fails Unusable.no_spectrum_left
+
+fn parse_labeled(rows: Str) -> Measurements { parse("volts,order,height,spectrum\n{rows}", noise) }
+
+test "labels are trimmed and compared exactly, and their rows needn't be adjacent" {
+  measured =
+    parse_labeled("1,0,50,b\n2,0,60,B\n3,0,70,01\n1,1,5, b\t\n3,1,7,1\n2.5,0,6,B\u{a0}\n,,,\n")
+  expect measured.spectra.map(spectrum => spectrum.label) == ["b", "B"]
+  expect measured.left_out == ["01", "1"]
+  expect measured.peaks
+    == [peak(1.0, 0, 50.0), peak(1.0, 1, 5.0), peak(2.0, 0, 60.0), peak(2.5, 0, 6.0)]
+}
+
+test "the column is found as the others are" {
+  (heading, is_labeled) = each(
+    (" spectrum\t", true),
+    ("\u{feff}spectrum", true),
+    ("\n\"spectrum\"", true),
+    ("Spectrum", false),
+    ("spectrum 2", false),
+  )
+  expect parse("{heading},volts,order,height\r\na,1,0,50\r\na,1,1,5\r\n", noise).is_labeled
+    == is_labeled
+}
+
+test "a label that's blank or has a control character is refused with its line" {
+  label = each("", " \t", `""`, "\u{a0}", "a\tb", "\"a\n\"", "\u{1b}[2J", "a\u{7f}", "a\u{85}")
+  expect parse_labeled("1,0,50,a\n1,1,5,a\n0,0,0,{label}\n") fails csv.RecordError {
+    column: "spectrum",
+    line: 4,
+    ..,
+  }
+}
+
+expect parse_labeled("1,0,50,a\n-1,1,5,a\n") fails csv.RecordError { column: "volts", line: 3, .. }
+
+test "a labeled file is refused if no spectrum remains" {
+  rows = each("", "1,0,-20,a\n1,1,-35,a\n", "0,0,100,a\n-0,1,5,a\n", "1,1,50,a\n1.0,-1,60,a\n")
+  expect parse_labeled(rows) fails Unusable.no_spectrum_left
+}
