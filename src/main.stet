@@ -12,7 +12,9 @@ type Percent = F64 where 0.0 <= it <= 100.0, "has to be a percentage from 0 to 1
 
 // Infers a phase modulator's strength from the heights of its spectral peaks.
 data Options {
-  file: cli.FileOrDash,  // CSV with the columns volts, order, height and optionally spectrum (a label for rows measured at one power), or - for standard input
+  // CSV with the columns volts, order, height and optionally spectrum (a label for rows measured at
+  // one power), or - for standard input
+  file: cli.FileOrDash,
   floor: Magnitude,  // the noise floor: a lower peak is only an upper limit
   limit: PositiveVolts,  // the most that the equipment can take
   step: PositiveVolts,  // the generator's step

@@ -556,3 +556,307 @@ test "a guess at Vpi never makes me surer, and changes nothing if it cuts nothin
     }
   })
 }
+
+fn run_labeled(rows: Str, options: Str = "") -> CommandResult {
+  calibrate("-", options, "volts,order,height,spectrum\n{rows}")
+}
+
+test "a sweep whose power drifts gets a total for each spectrum, and a voltage to set"
+    with scenarios {
+  input = """
+    volts,order,height,spectrum
+    1,-1,170.8,a
+    1,0,642.8,a
+    1,1,170.9,a
+    1,3,-0.1,a
+    2,-1,272.4,b
+    2,0,79.5,b
+    2,1,283.9,b
+    2,3,9.6,b
+    3,-1,206.1,c
+    3,0,34.9,c
+    3,1,203.4,c
+    3,3,82.6,c
+
+    """
+
+  expected = """
+    Fitted 12 peaks (1 under the floor) in 3 spectra, trying Vpi from 0.3000 V to 3000 V.
+
+    One calibration survives:
+      #  Vpi (V)       range (V)   rad/V  lowest total  chi-square
+      1    3.401  3.384 to 3.419  0.9236         819.6        2.99
+
+    Each spectrum, by calibration 1:
+      spectrum  peaks  total height  chi-square
+             a      4          1000        0.33
+             b      4         819.6        2.36
+             c      4          1163        0.29
+
+    For the wanted division of light:
+      #   drive  order  wanted  expected           range  division
+      1  1.22 V      0   50.0%     50.0%  49.6% to 50.4%       met
+    Set 1.22 V.
+
+    """
+
+  with_tool(() => {
+    expect calibrate("-", "--want 0=50", input) == CommandResult { stdout: expected }
+  })
+}
+
+test "spectra that say nothing are named, and all are listed in order of first appearance"
+    with scenarios {
+  input = """
+    spectrum,volts,order,height
+    off,0,0,1000
+    off,0,1,0
+    run 2,2,0,65.4
+    Run 2,1.3,0,454.1
+    dark,9,0,2.9
+    dark,9,1,-1
+    Run 2,1.3,1,240.0
+     run 2 ,2,1,241.1
+    mirror,4,1,80
+    mirror,4,-1,20
+    run 2,2,2,71.5
+    Run 2,1.3,2,23.5
+    lone,7,0,500
+
+    """
+
+  expected = """
+    Fitted 6 peaks (0 under the floor) in 2 spectra, trying Vpi from 0.2000 V to 2000 V.
+    Left out for saying nothing about Vpi: off, dark, mirror, lone.
+
+    One calibration survives:
+      #  Vpi (V)       range (V)   rad/V  lowest total  chi-square
+      1    3.392  3.342 to 3.444  0.9262         701.1        7.67
+
+    Each spectrum, by calibration 1:
+      spectrum  peaks  total height  chi-square
+         run 2      3         701.1        1.75
+         Run 2      3         980.4        5.92
+
+    For the wanted division of light:
+      #   drive  order  wanted  expected           range   division
+      1  1.55 V      0   30.0%     30.0%  28.7% to 31.3%  uncertain
+      1  1.55 V      1   30.0%     30.0%  29.6% to 30.4%  uncertain
+    Try 1.55 V, and measure there: the calibration's range could miss --tolerance.
+
+    """
+
+  with_tool(() => {
+    expect calibrate("-", "--want 0=30 --want 1=30", input) == CommandResult { stdout: expected }
+  })
+}
+
+test "rivals from one labeled spectrum are told apart by two peaks" with scenarios {
+  input = """
+    volts,order,height,spectrum
+    2.2,0,40.9,a
+    2.2,1,326.8,a
+
+    """
+
+  expected = """
+    Fitted 2 peaks (0 under the floor) in 1 spectrum, trying Vpi from 1.200 V to 2200 V.
+
+    3 calibrations fit comparably well:
+      #  Vpi (V)         range (V)   rad/V  lowest total  chi-square
+      1    3.394    3.360 to 3.430  0.9255         991.4        0.00
+      2    2.536    2.522 to 2.551   1.239          1737        0.00
+      3   1.3371  1.3322 to 1.3420  2.3496          2799        0.00
+
+    Each spectrum, by calibration 1:
+      spectrum  peaks  total height  chi-square
+             a      2         991.4        0.00
+
+    To tell them apart, measure orders 0 and 1 at 1.84 V, add them as one new spectrum and run again:
+      #  order 0 / sum              range
+      1         31.98%   29.06% to 35.02%
+      2         1.487%  0.7660% to 2.313%
+      3         79.85%   77.22% to 82.30%
+    No two of these ranges overlap.
+
+    For the wanted division of light:
+      #   drive  order  wanted  expected           range  division
+      1  1.22 V      0   50.0%     49.8%  49.0% to 50.6%       met
+      2  0.91 V      0   50.0%     49.9%  49.5% to 50.4%       met
+      3  0.48 V      0   50.0%     49.9%  49.6% to 50.2%       met
+    The voltage depends on which calibration is right, so settle that first.
+
+    """
+
+  with_tool(() => {
+    expect calibrate("-", "--min-vpi 1.2 --want 0=50", input) == CommandResult { stdout: expected }
+  })
+}
+
+test "the proposed spectrum settles the calibration, at another power" with scenarios {
+  input = """
+    volts,order,height,spectrum
+    2.2,0,40.9,a
+    2.2,1,326.8,a
+    1.84,0,111.6,b
+    1.84,1,233.5,b
+
+    """
+
+  expected = """
+    Fitted 4 peaks (0 under the floor) in 2 spectra, trying Vpi from 1.200 V to 2200 V.
+
+    One calibration survives:
+      #  Vpi (V)       range (V)   rad/V  lowest total  chi-square
+      1    3.397  3.368 to 3.428  0.9247         703.1        0.22
+
+    Each spectrum, by calibration 1:
+      spectrum  peaks  total height  chi-square
+             a      2         988.3        0.06
+             b      2         703.1        0.16
+
+    For the wanted division of light:
+      #   drive  order  wanted  expected           range  division
+      1  1.22 V      0   50.0%     49.9%  49.2% to 50.6%       met
+    Set 1.22 V.
+
+    """
+
+  with_tool(() => {
+    expect calibrate("-", "--min-vpi 1.2 --want 0=50", input) == CommandResult { stdout: expected }
+  })
+}
+
+test "a poor fit shows which spectrum to retake" with scenarios {
+  input = """
+    volts,order,height,spectrum
+    1,-1,170.8,a
+    1,0,642.8,a
+    1,1,170.9,a
+    1,3,-0.1,a
+    2,-1,272.4,b
+    2,0,79.5,b
+    2,1,400,b
+    2,3,9.6,b
+    3,-1,206.1,c
+    3,0,34.9,c
+    3,1,203.4,c
+    3,3,82.6,c
+
+    """
+
+  expected = """
+    Fitted 12 peaks (1 under the floor) in 3 spectra, trying Vpi from 0.3000 V to 3000 V.
+
+    Warning: no calibration fits these peaks within their noise, so don't rely on what follows.
+    Check the peaks, --noise, --scatter and --min-vpi.
+
+    One calibration survives:
+      #  Vpi (V)       range (V)   rad/V  lowest total  chi-square
+      1    3.390  3.305 to 3.487  0.9266         895.0      189.76
+
+    Each spectrum, by calibration 1:
+      spectrum  peaks  total height  chi-square
+             a      4         998.1        0.81
+             b      4         895.0      185.72
+             c      4          1163        3.24
+
+    For the wanted division of light:
+      #   drive  order  wanted  expected           range   division
+      1  1.22 V      0   50.0%     49.7%  47.7% to 51.8%  uncertain
+    Don't set a voltage from so poor a fit.
+
+    """
+
+  with_tool(() => {
+    expect calibrate("-", "--want 0=50", input) == CommandResult { exit_code: 1, stdout: expected }
+  })
+}
+
+test "the carrier's null is found from two readings under one label" with scenarios {
+  input = """
+    volts,order,height,spectrum
+    0,0,1000,1
+    2.6,0,0,1
+    2.65,0,0,2
+    2.65,1,160,2
+
+    """
+
+  expected = """
+    Fitted 4 peaks (2 under the floor) in 2 spectra, trying Vpi from 2.000 V to 2650 V.
+
+    One calibration survives:
+      #  Vpi (V)       range (V)   rad/V  lowest total  chi-square
+      1    3.410  3.221 to 3.615  0.9213         612.7        0.00
+
+    Each spectrum, by calibration 1:
+      spectrum  peaks  total height  chi-square
+             1      2          1000        0.00
+             2      2         612.7        0.00
+
+    For the wanted division of light:
+      #   drive  order  wanted  expected           range   division
+      1  1.22 V      0   50.0%     50.2%  45.7% to 54.5%  uncertain
+    Try 1.22 V, and measure there: the calibration's range could miss --tolerance.
+
+    """
+
+  with_tool(() => {
+    expect calibrate("-", "--min-vpi 2 --want 0=50", input) == CommandResult { stdout: expected }
+  })
+}
+
+test "a blank label is refused, and so is a file with no spectrum left" with scenarios {
+  with_tool(() => {
+    expect run_labeled("1,0,636.3,a\n1,1,171.7,a\n2,0,97.4, \n")
+      == refused("spectrum: can't be blank or have a control character, on line 4")
+    result = run_labeled("0,0,1000,a\n2.2,0,41.2,b\n")
+    expect result == refused("{peaks.Unusable.no_spectrum_left}")
+    expect result.stderr.contains("spectrum")
+  })
+}
+
+test "--help mentions the spectrum column" with scenarios {
+  with_tool(() => { expect run_command("--help").stdout.contains("spectrum") })
+}
+
+test "a label can't break a line of the report, or turn it round" with scenarios {
+  with_tool(() => {
+    printed = run_labeled("1,0,636,a\u{202e}b\n1,1,172,a\u{202e}b\n1,0,5,c\u{2028}d\n").stdout
+    expect printed.contains(" a\u{fffd}b ") and printed.contains(": c\u{fffd}d.\n")
+  })
+}
+
+// Two rows that say nothing, and where each goes in the file.
+type Blunder = dark | undriven | one_peak
+data Useless { blunder: Blunder, volts: u8, order: u8, places: [u8; 2] }
+
+fn Useless.rows(self, label: Str) -> List<Text> {
+  match @blunder {
+    :dark => ["{@volts},{@order},2.9,{label}", "1,0,-1,{label}"]
+    :undriven => ["0,0,10,{label}", "0,{@order},700,{label}"]
+    :one_peak => ["{@volts},{@order},80,{label}", "{@volts},-{@order},0,{label}"]
+  }
+}
+
+test "spectra that are left out are named, and change nothing else" (
+  extras: [Useless; 3],
+  has_rivals: Bool,
+) with scenarios {
+  set_time_limit(120s)
+  var rows: List<Text> = ["2.2,0,40.9,a", "2.2,1,326.8,a"]
+  if not has_rivals { rows += ["1.84,0,111.6,b", "1.84,1,233.5,b", "1.84,5,0,b"] }
+  before = rows.join("\n")
+  for i, extra in extras {
+    for j, row in extra.rows("x{i}") { rows.insert(Int(extra.places[j]) % (rows.size + 1), row) }
+  }
+
+  labels = Set.of(rows.filter(row => row.contains("x")).map(row => "{row.last_bytes(2)}")).keys()
+  with_tool(() => {
+    plain = run_labeled(before, "--want 0=50")
+    (first, some(rest)) = plain.stdout.cut('\n') else panic("expected a report")
+    stdout = "{first}\nLeft out for saying nothing about Vpi: {labels.join(", ")}.\n{rest}"
+    expect run_labeled(rows.join("\n"), "--want 0=50") == CommandResult { stdout }
+  })
+}

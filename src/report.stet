@@ -1,4 +1,5 @@
 // Puts an analysis into words.
+import printf
 import unicode
 import ./analysis { Analysis }
 import ./bessel { Order }
@@ -6,7 +7,9 @@ import ./calibration { Calibration, invert }
 import ./drive { Recommendation, Verdict }
 import ./figures { significant }
 import ./generator { Volts }
-import ./peaks { Measurements }
+import ./misfit { Fit }
+import ./peaks { Measurements, Spectrum }
+import ./search { Trial }
 import ./separation { Forecast, Proposal }
 
 // Lines up the rows under their headings, indented.
@@ -16,12 +19,23 @@ fn columns(headings: List<Text>, rows: List<List<Text>>) -> Text {
   lined_up.lines().map(line => "  {line}\n").join("")
 }
 
+fn left_out_line(labels: [Text]) -> Text {
+  "Left out for saying nothing about Vpi: {printf.replace_control_chars(labels.join(", "))}.\n"
+}
+
 fn summary(measured: Measurements, analysis: Analysis) -> Text {
   count = measured.peaks.size.with_noun("peak", "peaks")
   limits = measured.peaks.size - measured.seen_count()
   lowest = significant(invert(analysis.searched.high), 4)
   highest = significant(invert(analysis.searched.low), 4)
-  "Fitted {count} ({limits} under the floor), trying Vpi from {lowest} V to {highest} V.\n"
+  var text = "Fitted {count} ({limits} under the floor)"
+  if measured.is_labeled {
+    text += " in {measured.spectra.size.with_noun("spectrum", "spectra")}"
+  }
+
+  text += ", trying Vpi from {lowest} V to {highest} V.\n"
+  if not measured.left_out.is_empty() { text += left_out_line(measured.left_out) }
+  text
 }
 
 const poor_fit_warning = """
@@ -44,7 +58,7 @@ fn calibration_row(index: Int, rival: Calibration) -> List<Text> {
   ]
 }
 
-fn calibrations(analysis: Analysis) -> Text {
+fn calibrations(analysis: Analysis, is_labeled: Bool) -> Text {
   // The table has a row for each rival.
   claim any columns(_, rows) returned lines {
     result.contains(lines)
@@ -59,8 +73,9 @@ fn calibrations(analysis: Analysis) -> Text {
     "{rivals.size} calibrations fit comparably well:\n"
   }
 
+  total = if is_labeled { "lowest total" } else { "total height" }
   text += columns(
-    ["#", "Vpi (V)", "range (V)", "rad/V", "total height", "chi-square"],
+    ["#", "Vpi (V)", "range (V)", "rad/V", total, "chi-square"],
     List.filled_by(rivals.size, index => calibration_row(index, rivals[index])),
   )
 
@@ -77,6 +92,24 @@ fn calibrations(analysis: Analysis) -> Text {
   }
 
   text
+}
+
+fn spectrum_row(spectrum: Spectrum, fit: Fit) -> List<Text> {
+  [
+    spectrum.label,
+    "{spectrum.end - spectrum.start}",
+    significant(fit.total, 4),
+    fit.misfit.to_fixed(2),
+  ]
+}
+
+fn each_spectrum(spectra: [Spectrum], best: Trial) -> Text {
+  fits = columns(
+    ["spectrum", "peaks", "total height", "chi-square"],
+    List.filled_by(spectra.size, i => spectrum_row(spectra[i], best.fits[i])),
+  )
+
+  "Each spectrum, by calibration 1:\n{fits}"
 }
 
 // Every digit is printed, since a rounded voltage could fall between the steps.
@@ -189,7 +222,7 @@ fn drive_settings(drives: [Recommendation], verdict: Verdict) -> Text {
 }
 
 pub fn text(measured: Measurements, analysis: Analysis) -> Text {
-  claim result.contains(calibrations(analysis))
+  claim result.contains(calibrations(analysis, measured.is_labeled))
   claim if analysis.is_poor_fit { result.contains(poor_fit_warning) }
   claim if analysis.proposal is some(next) {
     result.contains(next_measurement(next, measured.noise.floor))
@@ -201,7 +234,11 @@ pub fn text(measured: Measurements, analysis: Analysis) -> Text {
 
   var sections: List<Text> = [summary(measured, analysis)]
   if analysis.is_poor_fit { sections.push(poor_fit_warning) }
-  sections.push(calibrations(analysis))
+  sections.push(calibrations(analysis, measured.is_labeled))
+  if measured.is_labeled {
+    sections.push(each_spectrum(measured.spectra, analysis.rivals[0].best))
+  }
+
   if analysis.proposal is some(next) { sections.push(next_measurement(next, measured.noise.floor)) }
   if analysis.verdict is some(verdict) { sections.push(drive_settings(analysis.drives, verdict)) }
   sections.join("\n")

@@ -64,7 +64,7 @@ fn cautions(doubtful: Calibration) -> List<Text> {
     verdict: none,
   }
 
-  calibrations(analysis).lines()[4..].map(line => "{line.cut('.').0}")
+  calibrations(analysis, is_labeled: false).lines()[4..].map(line => "{line.cut('.').0}")
 }
 
 test cautions {
