@@ -3,7 +3,7 @@ import math { pi }
 import random
 import ./bessel { Order }
 import ./misfit { Fit }
-import ./peaks { Measurements, Noise, Peak }
+import ./peaks { Group, Measurements, Noise, Peak }
 import ./search { Trial }
 
 pub const usual_noise = Noise { floor: 3.0, background: 1.0, scatter: 0.02 }
@@ -53,18 +53,18 @@ pub fn Bench.measure(self, voltages: [F64], orders: [Order]) -> Measurements {
 pub data Scan { power: F64, voltages: List<F64>, orders: List<Order> }
 
 pub fn Bench.measure_drifting(self, scans: [Scan]) -> Measurements {
-  var by_label = Map<Text, List<Peak>>()
-  for i, scan in scans {
+  groups = List.filled_by(scans.size, i => {
+    scan = scans[i]
     drifted = Bench {
       ..self,
       total: @total * scan.power,
       seed: @seed.map(seed => seed * scans.size + i),
     }
 
-    by_label["{i}"] = drifted.peaks(scan.voltages, scan.orders)
-  }
+    Group { label: "{i}", peaks: drifted.peaks(scan.voltages, scan.orders) }
+  })
 
-  Measurements.labeled(by_label, @noise)
+  Measurements.labeled(groups, @noise)
 }
 
 // A trial of one spectrum.

@@ -488,7 +488,7 @@ test "noisy sweeps whose power drifts by 5% are seldom poor fits, and keep the t
 // Order 2 has 0.9% of the light, so it's only a lift if it's seen in the dim spectrum.
 test "a faint peak is judged to be lifted by its own spectrum's total" {
   (stray_total, is_poor) = each((100.0, false), (1000.0, true))
-  var by_label = Map<Text, List<peaks.Peak>>()
+  var groups = List<peaks.Group>()
   for total in each([100.0, 1000.0], [1000.0, 100.0]) {
     var own =
       Bench { strength: 0.9, total }.measure([1.0], [0, 1] + List<Order>.filled(20, 9)).peaks
@@ -496,9 +496,9 @@ test "a faint peak is judged to be lifted by its own spectrum's total" {
       own.push(peaks.Peak { volts: 1.0, order: 2, reading: :seen(4.0) })
     }
 
-    by_label["{total}"] = own
+    groups.push(peaks.Group { label: "{total}", peaks: own })
   }
 
-  measured = Measurements.labeled(by_label, usual_noise)
+  measured = Measurements.labeled(groups, usual_noise)
   expect is_poor_fit(measured, Trial { ..search.trial(measured, 0.9), misfit: 22.0 }) == is_poor
 }

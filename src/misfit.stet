@@ -151,9 +151,21 @@ pub fn best(peaks: [Peak], noise: Noise, shares: [Range]) -> Fit {
   Fit { total, misfit: with_total(peaks, noise, shares, total) }
 }
 
+// Whether each spectrum's misfit is the chi-square of its own peaks, at its own total.
+pub spec fn are_chi_squares(fits: [Fit], measured: Measurements, shares: [F64]) -> Bool {
+  shares.size == measured.peaks.size
+    and fits.size == measured.spectra.size
+    and every i, fit in fits {
+      (start, end) = (measured.spectra[i].start, measured.spectra[i].end)
+      (peaks, own) = (measured.peaks[start..end], shares[start..end])
+      identical(fit.misfit, chi_square(peaks, measured.noise, own, fit.total, own.size))
+    }
+}
+
 // Fits each spectrum with a total of its own.
 pub fn best_for_each(measured: Measurements, shares: [Range]) -> List<Fit> {
   require shares.size == measured.peaks.size
+  claim if are_exact(shares) { are_chi_squares(result, measured, lows(shares)) }
 
   measured.spectra.map(spectrum => {
     (start, end) = (spectrum.start, spectrum.end)

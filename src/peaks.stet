@@ -49,6 +49,15 @@ pub type Measurements {
   pub readonly noise: Noise,
   pub readonly top_volts: F64,
 }
+  // Each peak is in exactly one spectrum.
+  claim lie_end_to_end(@spectra, @peaks.size)
+
+spec fn lie_end_to_end(spectra: [Spectrum], size: Int) -> Bool {
+  (spectra.last()?.end else 0) == size and every i, spectrum in spectra {
+    spectrum.start < spectrum.end <= size
+      and spectrum.start == if i == 0 { 0 } else { spectra[i - 1].end }
+  }
+}
 
 pub table Unusable | message: LogLine {
   no_peaks         | "there are no peaks"
@@ -69,21 +78,64 @@ pub fn Measurements.new(take peaks: List<Peak>, noise: Noise) -> Measurements {
   Measurements { peaks, spectra: [whole], is_labeled: false, left_out: [], noise, top_volts }
 }
 
+spec fn is_informative(peaks: [Peak]) -> Bool {
+  (any peak in peaks { peak.reading is :seen(_) })
+    and (any peak in peaks { peak.volts != 0.0 })
+    and any peak in peaks {
+      any other in peaks { peak.volts != other.volts or peak.order != other.order }
+    }
+}
+
 // Whether these peaks, at an unknown power, would fit every Vpi alike.
 fn says_nothing(peaks: [Peak]) -> Bool {
+  claim result != is_informative(peaks)
+
   peaks.all(peak => peak.reading is :under_floor)
     or peaks.all(peak => peak.volts == 0.0)
     or peaks.all(peak => peak.volts == peaks[0].volts and peak.order == peaks[0].order)
 }
 
-pub fn Measurements.labeled(by_label: Map<Text, List<Peak>>, noise: Noise) -> Measurements {
+// All of the peaks that have one label.
+pub data Group { label: Text, peaks: List<Peak> }
+
+// Whether the spectra are the informative groups, in order, each with just its own peaks.
+spec fn are_kept(groups: [Group], spectra: [Spectrum], peaks: [Peak]) -> Bool {
+  kept = groups.filter(group => is_informative(group.peaks))
+  spectra.size == kept.size and every i, spectrum in spectra {
+    spectrum.label == kept[i].label
+      and spectrum.start <= spectrum.end <= peaks.size
+      and identical(peaks[spectrum.start..spectrum.end], kept[i].peaks)
+  }
+}
+
+spec fn uninformative_labels(groups: [Group]) -> [Text] {
+  groups.filter(group => not is_informative(group.peaks)).map(group => group.label)
+}
+
+pub fn Measurements.labeled(groups: [Group], noise: Noise) -> Measurements {
+  claim succeeds == any group in groups { is_informative(group.peaks) }
+
+  // Of a spectrum that's left out, only the label remains.
+  claim if succeeds { result.left_out == uninformative_labels(groups) }
+  claim if succeeds { are_kept(groups, result.spectra, result.peaks) }
+  claim if succeeds {
+    any peak in result.peaks { identical(peak.volts, result.top_volts) }
+  }
+
+  claim if succeeds { result.is_labeled and identical(result.noise, noise) }
+
   var peaks = List<Peak>(), spectra = List<Spectrum>(), left_out = List<Text>()
-  for label, own in by_label {
-    if says_nothing(own) {
-      left_out.push(label)
+  for at, group in groups {
+    invariant left_out == uninformative_labels(groups[..at])
+    invariant are_kept(groups[..at], spectra, peaks)
+    invariant lie_end_to_end(spectra, peaks.size)
+
+    if says_nothing(group.peaks) {
+      left_out.push(group.label)
     } else {
-      spectra.push(Spectrum { label, start: peaks.size, end: peaks.size + own.size })
-      peaks.extend(own)
+      start = peaks.size
+      peaks.extend(group.peaks)
+      spectra.push(Spectrum { label: group.label, start, end: peaks.size })
     }
   }
 
@@ -121,6 +173,28 @@ fn read_labeled_rows(text: Str) -> List<LabeledRow> {
   csv.decode<LabeledRow>(text, ',', csv.RecordOptions { trim_cells: true })
 }
 
+fn LabeledRow.label(self) -> Text { unicode.trim(@spectrum) }
+
+// Whether each label has a group, whose peaks are from just the rows with that label.
+spec fn are_from(groups: [Group], rows: [LabeledRow], floor: F64) -> Bool {
+  (every row in rows {
+    any group in groups { group.label == row.label() }
+  })
+    and every group in groups {
+      own = rows.filter(row => row.label() == group.label)
+      group.peaks.size == own.size
+        and every i, peak in group.peaks { peak.is_from(own[i].row.value, floor) }
+    }
+}
+
+fn group_rows(rows: [LabeledRow], noise: Noise) -> List<Group> {
+  claim are_from(result, rows, noise.floor)
+
+  rows.group_by(row => row.label()).map((label, own) => {
+    Group { label, peaks: own.map(labeled => labeled.row.value.peak(noise)) }
+  })
+}
+
 // An optional field wouldn't tell a missing column from a blank label.
 fn has_spectrum_column(text: Str) -> Bool {
   csv.named_reader(text, ',').names.any(name => name.trim_chars(ascii_set(" \t")) == "spectrum")
@@ -138,14 +212,19 @@ pub fn parse(text: Str, noise: Noise) -> Measurements {
     }
   }
 
+  // So does each row that has a label, unless its spectrum is left out.
+  claim if succeeds and result.is_labeled {
+    any read_labeled_rows(given) returned rows {
+      given == text
+        and any Measurements.labeled(groups, _) returned measured {
+          are_from(groups, rows, noise.floor) and identical(measured, result)
+        }
+    }
+  }
+
   if not has_spectrum_column(text) {
     return Measurements(read_rows(text).map(row => row.peak(noise)), noise)
   }
 
-  var by_label = Map<Text, List<Peak>>()
-  for labeled in read_labeled_rows(text) {
-    by_label.get_or_insert(unicode.trim(labeled.spectrum), []).push(labeled.row.value.peak(noise))
-  }
-
-  Measurements.labeled(by_label, noise)
+  Measurements.labeled(group_rows(read_labeled_rows(text), noise), noise)
 }

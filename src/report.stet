@@ -223,6 +223,11 @@ fn drive_settings(drives: [Recommendation], verdict: Verdict) -> Text {
 
 pub fn text(measured: Measurements, analysis: Analysis) -> Text {
   claim result.contains(calibrations(analysis, measured.is_labeled))
+  claim if measured.left_out.size > 0 { result.contains(left_out_line(measured.left_out)) }
+  claim if measured.is_labeled {
+    result.contains(each_spectrum(measured.spectra, analysis.rivals[0].best))
+  }
+
   claim if analysis.is_poor_fit { result.contains(poor_fit_warning) }
   claim if analysis.proposal is some(next) {
     result.contains(next_measurement(next, measured.noise.floor))

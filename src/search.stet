@@ -49,23 +49,8 @@ fn squared(amplitudes: [F64]) -> List<Range> {
 // up to the trial's.
 spec fn Trial.has_misfit_of(self, measured: Measurements, amplitudes: [F64]) -> Bool {
   shares = amplitudes.map(amplitude => amplitude * amplitude)
-  shares.size == measured.peaks.size
-    and @fits.size == measured.spectra.size
+  misfit.are_chi_squares(@fits, measured, shares)
     and identical(@misfit, @fits.sum(fit => fit.misfit))
-    and every i, fit in @fits {
-      (start, end) = (measured.spectra[i].start, measured.spectra[i].end)
-      start <= end <= shares.size
-        and identical(
-          fit.misfit,
-          misfit.chi_square(
-            measured.peaks[start..end],
-            measured.noise,
-            shares[start..end],
-            fit.total,
-            end - start,
-          ),
-        )
-    }
 }
 
 spec fn asks_for(measured: Measurements, strength: F64, orders: [Order], depths: [F64]) -> Bool {

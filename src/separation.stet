@@ -27,8 +27,8 @@ pub data Proposal {
   pairs_apart: Int,            // How many pairs of forecasts don't overlap.
 }
 
-// Five strengths across a calibration's range, and the totals that fit at each. A new spectrum's
-// power isn't known, so it's taken to be the lowest so far.
+// Five strengths across a calibration's range, and the totals that fit at each. If the power
+// drifts, a new spectrum's total isn't known, so it's taken to be the lowest so far.
 data Outline { best_total: F64, strengths: [F64; 5], totals: List<Range> }
 
 fn outline(measured: Measurements, rival: Calibration, threshold: F64) -> Outline {
@@ -150,6 +150,9 @@ fn orders_to_try(measured: Measurements) -> List<Order> {
 }
 
 fn choices_to_try(measured: Measurements) -> List<Choice> {
+  claim result.size > 0
+  claim every choice in result { (choice.paired_with is not none) == measured.is_labeled }
+
   if not measured.is_labeled {
     return orders_to_try(measured).map(order => Choice { order, paired_with: none })
   }
@@ -192,10 +195,13 @@ pub fn propose(measured: Measurements, findings: Findings, generator: Generator)
   loop {
     invariant can_measure(measured, best.order)
     invariant if best_merit is some(top) { top.pairs_apart == best.pairs_apart }
+    invariant if best_merit is not none { (best.paired_with is not none) == measured.is_labeled }
     invariant if best_merit is none { merit never called }
 
     volts = generator.volts_at(steps)
-    for choice in choices {
+    for at, choice in choices {
+      invariant at == 0 or best_merit is not none
+
       forecasts = choice.forecasts(outlines, F64(volts), measured.noise)
       scored = merit(forecasts)
       if best_merit is some(earlier) and not scored.beats(earlier) { continue }
