@@ -22,3 +22,27 @@ printf 'volts,order,height\n2,0,100\n2,1,300\n' > ambiguous.csv
 "$PROGRAM" ambiguous.csv --floor 3 --limit 5 --step 0.001 --min-vpi 0.006283 > report
 grep -q '^636 calibrations fit comparably well' report
 test "$(grep -c '^  *636  ' report)" = 2  # It has a calibration and a forecast.
+
+# 500 spectra of 21 peaks, from J_n's power series, whose totals run from 500 to 1500. Vpi is pi volts.
+awk 'BEGIN {
+  print "volts,order,height,spectrum"
+  for (i = 1; i <= 500; i++) {
+    half = i / 200
+    for (order = -10; order <= 10; order++) {
+      n = order < 0 ? -order : order
+      term = 1
+      for (k = 1; k <= n; k++) term *= half / k
+      jn = 0
+      for (k = 1; k <= 30; k++) { jn += term; term *= -half * half / (k * (k + n)) }
+      gain = 1 + ((i + order + 10) % 3 - 1) / 100
+      print i / 100 "," order "," (500 + i * 37 % 1001) * jn * jn * gain ",scan " i
+    }
+  }
+}' > drifting.csv
+
+"$PROGRAM" drifting.csv --floor 3 --limit 5 --step 0.005 --want 0=0 > report
+grep -q '^Fitted 10,500 peaks .* in 500 spectra' report
+grep -q 'One calibration survives' report
+grep -q '^  1  *3\.141[56]' report
+test "$(grep -c ' scan [0-9]*  *21  ' report)" = 500
+grep -qx 'Set 2.405 V.' report
