@@ -1,7 +1,13 @@
 # Notes
 
 ## Open questions about the spec
-None.
+1. Should two peaks ever be proposed at 0 V? The same voltages are tried as for one peak, so 0 V can
+   "come closest" when nothing separates the rivals, as with `--limit 0.05` and a Vpi of 3.4 V. But a
+   spectrum that's all at 0 V is left out, so measuring it gains nothing. For now it's still tried.
+2. Should the fit correct for faint peaks that are only seen when noise lifts them? It doesn't, with
+   labels or without. If every sideband is near the floor, hundreds of them pull Vpi low by more than
+   its range. 500 spectra up to 0.1 V gave 2.45 to 3.14 V for a true 3.4 V, with a total of 1000 and a
+   floor of 3.
 
 ## Rules that must always hold
 1. I'm never told to set a voltage above my equipment's limit.

@@ -57,26 +57,73 @@ Only the range of Vpi on the report's first line is searched, which `--min-vpi` 
 
 It exits with 1 if no calibration fits within the noise, 2 for bad input and 3 if the report couldn't be written.
 
+## If the laser's power drifts
+
+Add a `spectrum` column, and give the same label to rows that were measured at the same power. They needn't be adjacent, or at one voltage. Each spectrum then gets its own total height, and they all share one Vpi.
+
+    volts,order,height,spectrum
+    1,-1,170.8,a
+    1,0,642.8,a
+    1,1,170.9,a
+    1,3,-0.1,a
+    2,-1,272.4,b
+    2,0,79.5,b
+    2,1,283.9,b
+    2,3,9.6,b
+    3,-1,206.1,c
+    3,0,34.9,c
+    3,1,203.4,c
+    3,3,82.6,c
+
+If the fit is poor, the table of spectra shows which to retake.
+
+    $ tmp/main examples/drifting.csv --floor 3 --limit 5 --step 0.01 --want 0=50
+    Fitted 12 peaks (1 under the floor) in 3 spectra, trying Vpi from 0.3000 V to 3000 V.
+
+    One calibration survives:
+      #  Vpi (V)       range (V)   rad/V  lowest total  chi-square
+      1    3.401  3.384 to 3.419  0.9236         819.6        2.99
+
+    Each spectrum, by calibration 1:
+      spectrum  peaks  total height  chi-square
+             a      4          1000        0.33
+             b      4         819.6        2.36
+             c      4          1163        0.29
+
+    For the wanted division of light:
+      #   drive  order  wanted  expected           range  division
+      1  1.22 V      0   50.0%     50.0%  49.6% to 50.4%       met
+    Set 1.22 V.
+
+A spectrum is left out, and named on the report's second line, if all its peaks are under the floor, or all are at 0 V, or all have one voltage and one order, ignoring sign. So the carrier-null method needs both readings under one label, and the power has to hold between them:
+
+    printf 'volts,order,height,spectrum\n0,0,1000,a\n2.6,0,0,a\n' | tmp/main - --floor 3 --limit 5 --step 0.01 --min-vpi 2 --want 0=0
+
+To tell rivals apart, the report asks for two peaks as one new spectrum, and forecasts the lower order's height as a percentage of their sum. The forecasts are for the lowest power so far.
+
 ## What's proved
 
 These hold whatever `jn` returns, for any run that finishes.
 
 - **Voltages.** Every voltage that the analysis recommends, to drive or to measure at, is a whole number of the generator's steps from 0 up to the limit. Writing out its digits is only tested.
-- **The noise floor.** Each row of the file becomes a peak, and one below the floor keeps no height. In each calibration's chi-square, such a peak counts only if that calibration predicts it above the floor, and then by the excess. Reading the CSV, each height's standard deviation and choosing the best total height are only tested.
+- **The noise floor.** Each row of the file becomes a peak, unless its spectrum is left out, and one below the floor keeps no height. In each calibration's chi-square, such a peak counts only if that calibration predicts it above the floor, and then by the excess. Reading the CSV, each height's standard deviation and choosing the best total height are only tested.
+- **Spectra.** A labeled spectrum has just the rows with its label. It's left out exactly when the rule above says so, and then the analysis gets nothing of it but its label, and the report has the line for those labels. Each other spectrum's chi-square is that of its own peaks at its own total, and a calibration's is their sum. Finding the column, trimming labels, the order of first appearance, the wording, and that a change of power makes no poor fit and loses no calibration are only tested.
 - **Rivals.** Of the dips that the search found, each one whose chi-square is within 9 of the best becomes a calibration, and gets a row for the report's table. Finding the dips and their ranges, widening that margin, the order of the rows, their figures and laying out the table are only tested.
 - **"Set".** A voltage is only called settled if the fit wasn't judged poor, it's the voltage of every calibration, no calibration's range stops at an end of the search, and each wanted share's bounds over each calibration's whole range are within the tolerance. That those bounds hold the true share, and the wording of the verdict and of the cautions, are only tested.
 - **Warnings.** If the fit is judged poor, the report has the warning, and the exit code that goes with the report is 1. A division is called out of reach exactly when no calibration's voltage gives it by the predicted shares, and the report has that verdict. Judging the fit, predicting the shares and finding the best voltage are only tested.
-- **The next measurement.** There's one whenever there are rivals, and it's of order 0, 1, 2 or one in the file. No peak that was tried separates more pairs. That all of the right peaks are tried, the forecasts and the count of pairs are only tested.
+- **The next measurement.** There's one whenever there are rivals, and it's of order 0, 1, 2 or one in the file. With labeled spectra, it's two different orders from 0, 1 and 2. Nothing that was tried separates more pairs of rivals. That all of the right peaks are tried, the forecasts and the count of pairs are only tested.
 - **Options.** The floor, noise, scatter, limit, step, wanted shares, tolerance and range of Vpi are passed to the analysis as they were parsed, and the report of that analysis is what's printed. Parsing the command line, turning the range of Vpi into strengths to search, and exiting are only tested.
 
 ## What's tested or checked
 
 - `jn` is compared with Bessel's integral. It runs in a sandbox, and each answer is checked at run time to be from -1 to 1.
-- The calibrations are compared with a plain scan on noisy simulated peaks. An exact fit has to be found beside a peak's null, with voltages as little as 0.01% apart.
+- The calibrations are compared with a plain scan on noisy simulated peaks, with and without drift. An exact fit has to be found beside a peak's null, with voltages as little as 0.01% apart.
 - The middle of a level stretch is compared with the points where a vanished peak crosses the floor, and a dip with one lowest point has to keep it. That the middle fits as well as the lowest point found, apart from rounding, is checked on every call.
 - The drive voltage is compared with trying every step, at tolerances down to 0, and "met" with a scan across the calibration's range.
 - The proposed measurement is compared with trying every step and order, on generators of up to 400 steps. Making it leaves only the true calibration, in a case with three rivals, and it never takes a rival out of the next run's search. Its forecasts come from five strengths in each range, so they're close estimates and not strict bounds.
+- A proposed pair of peaks is compared with trying every step and pair, on generators of up to 255 steps. Measuring it at another power leaves only the true calibration, in a case with three rivals.
+- Exact spectra whose powers differ by up to twelve decades have to keep the true calibration, and not be a poor fit. So do nearly all of 100 noisy sweeps with 5% drift. Spectra that say nothing are mixed into a file, and may only add their line to the report.
 - Simulated noise seldom makes a poor fit at the default `--scatter`, and listing unseen peaks doesn't hide one.
 - The printed report is read back on generated input, for every rival and for voltages that the generator can give, and for no "Set" or "met" from a range that it says is cut off. Its cautions and the refusals of bad input are tested on examples.
 
-All the test data is simulated. Tens of peaks take hundredths of a second, and a sweep of 10,000 takes a few seconds. Hundreds of different orders, or thousands of repeats that leave Vpi open, can take half a minute or more.
+All the test data is simulated. Tens of peaks take hundredths of a second, and a sweep of 10,000 takes a few seconds, as one spectrum or as 500. Hundreds of different orders, or thousands of repeats that leave Vpi open, can take half a minute or more.

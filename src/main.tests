@@ -1,4 +1,4 @@
-// These tests run the real main, and the real jn, on a simulated machine. Both examples were made
+// These tests run the real main, and the real jn, on a simulated machine. The examples were made
 // from a modulator whose Vpi is 3.4 V.
 import math { pi }
 import server/scenarios { CommandResult, run_command }
@@ -9,6 +9,7 @@ import ./generator { Volts }
 
 const sweep: Str = embed "../examples/sweep.csv"
 const carrier: Str = embed "../examples/carrier.csv"
+const drifting: Str = embed "../examples/drifting.csv"
 
 fn with_tool(scene: fn()) {
   scenarios.run(main, autostart: false, files: [("sweep", sweep), ("carrier", carrier)], scene)
@@ -563,23 +564,6 @@ fn run_labeled(rows: Str, options: Str = "") -> CommandResult {
 
 test "a sweep whose power drifts gets a total for each spectrum, and a voltage to set"
     with scenarios {
-  input = """
-    volts,order,height,spectrum
-    1,-1,170.8,a
-    1,0,642.8,a
-    1,1,170.9,a
-    1,3,-0.1,a
-    2,-1,272.4,b
-    2,0,79.5,b
-    2,1,283.9,b
-    2,3,9.6,b
-    3,-1,206.1,c
-    3,0,34.9,c
-    3,1,203.4,c
-    3,3,82.6,c
-
-    """
-
   expected = """
     Fitted 12 peaks (1 under the floor) in 3 spectra, trying Vpi from 0.3000 V to 3000 V.
 
@@ -601,7 +585,7 @@ test "a sweep whose power drifts gets a total for each spectrum, and a voltage t
     """
 
   with_tool(() => {
-    expect calibrate("-", "--want 0=50", input) == CommandResult { stdout: expected }
+    expect calibrate("-", "--want 0=50", drifting) == CommandResult { stdout: expected }
   })
 }
 
