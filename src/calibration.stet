@@ -128,6 +128,8 @@ fn valleys(measured: Measurements, searched: Range) -> List<Valley> {
   profile = search.profile(measured, searched)
   var found = List<Valley>()
   for (left, at, right) in split_at_ridges(profile.map(tried => tried.misfit)) {
+    invariant every valley in found { valley.bottom.is_scored(measured) }
+
     lowest = polish(measured, profile, at)
     bottom = if is_level(measured, profile, at, lowest) {
       middle_of_level(measured, profile[left..right + 1], lowest)

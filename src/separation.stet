@@ -197,10 +197,14 @@ pub fn propose(measured: Measurements, findings: Findings, generator: Generator)
     invariant if best_merit is some(top) { top.pairs_apart == best.pairs_apart }
     invariant if best_merit is not none { (best.paired_with is not none) == measured.is_labeled }
     invariant if best_merit is none { merit never called }
+    invariant every merit(_) returned scored { scored.pairs_apart <= best.pairs_apart }
 
     volts = generator.volts_at(steps)
     for at, choice in choices {
       invariant at == 0 or best_merit is not none
+      invariant if best_merit is some(top) { top.pairs_apart == best.pairs_apart }
+      invariant if best_merit is none { merit never called }
+      invariant every merit(_) returned tried { tried.pairs_apart <= best.pairs_apart }
 
       forecasts = choice.forecasts(outlines, F64(volts), measured.noise)
       scored = merit(forecasts)
