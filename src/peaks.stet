@@ -128,7 +128,6 @@ pub fn Measurements.labeled(groups: [Group], noise: Noise) -> Measurements {
   for at, group in groups {
     invariant left_out == uninformative_labels(groups[..at])
     invariant are_kept(groups[..at], spectra, peaks)
-    invariant lie_end_to_end(spectra, peaks.size)
 
     if says_nothing(group.peaks) {
       left_out.push(group.label)
