@@ -117,7 +117,9 @@ fn slope(peaks: [Peak], noise: Noise, shares: [Range], total: F64) -> F64 {
 
 // The totals at which some peak starts or stops overshooting, in order from 0.
 fn corners(peaks: [Peak], noise: Noise, shares: [Range]) -> List<F64> {
-  var totals: List<F64> = [0.0]
+  var totals = List<F64>()
+  totals.reserve(1 + 2 * peaks.size)
+  totals.push(0.0)
   for i, peak in peaks {
     height = tallest_allowed(peak.reading, noise)
     if shares[i].low >= faintest_share { totals.push(height / shares[i].low) }
