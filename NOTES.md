@@ -1,13 +1,9 @@
 # Notes
 
 ## Open questions about the spec
-1. Should two peaks ever be proposed at 0 V? The same voltages are tried as for one peak, so 0 V can
-   "come closest" when nothing separates the rivals, as with `--limit 0.05` and a Vpi of 3.4 V. But a
-   spectrum that's all at 0 V is left out, so measuring it gains nothing. For now it's still tried.
-2. Should the fit correct for faint peaks that are only seen when noise lifts them? It doesn't, with
-   labels or without. If every sideband is near the floor, hundreds of them pull Vpi low by more than
-   its range. 500 spectra up to 0.1 V gave 2.45 to 3.14 V for a true 3.4 V, with a total of 1000 and a
-   floor of 3.
+1. Should the worst peak's line give my number for a peak that's under the floor? The ticket asks for
+   the height from my file, but rule 3 says that number changes nothing. For now rule 3 wins, and the
+   line says "measured under the floor". Its order, voltage and label still lead to the row.
 
 ## Rules that must always hold
 1. I'm never told to set a voltage above my equipment's limit.
@@ -23,6 +19,8 @@
    calibration.
 9. A spectrum that's left out is always named, and changes nothing else in the report.
 10. A file without the `spectrum` column pays nothing for it, in its report or in speed.
+11. Every poor-fit warning names one peak, and no other peak adds more to calibration 1's chi-square.
+12. Naming that peak changes nothing else in the report, and doesn't change the exit code.
 
 ## Other rules
 - Rows with the same label in the `spectrum` column are one spectrum, wherever they are in the file
@@ -52,6 +50,11 @@
   of one of them. A stretch under a hundredth of the search's spacing counts as one lowest point.
 - A fit is poor if noise 10% above the stated one would give its chi-square less than once in 1,000.
   That allows for faint peaks that noise lifted over the floor, but unseen peaks alone excuse nothing.
+  The fitted Vpi isn't corrected for such peaks.
+- Of peaks that tie for worst, the one in the earlier spectrum is named, and then the earlier row.
+- The worst peak is given by its order, with a minus sign if my file has one, its voltage, any label,
+  its height and the height that calibration 1 predicts from its spectrum's total. The voltage and
+  the heights have four figures. A report without the warning names no peak.
 - The drive voltage is at the lowest dip in the error that's within `--tolerance`, or else the
   closest of all. With several `--want`s, the error is the largest of theirs. Of two dips that are
   very close, with every step between them within `--tolerance`, it may be at either.
@@ -63,8 +66,9 @@
   that are tried for it are one step or at most 0.5% apart. They run up to the limit, but stop where
   adding the peak would take a rival out of the next run's search: at ten times the lowest rival's
   Vpi, or with `--min-vpi`, at a depth of 10,000 rad for that Vpi.
-- With the `spectrum` column, it's two of the orders 0, 1 and 2 at one of those voltages, and the
-  forecast is the lower order's percentage of their sum. Both heights are forecast at the
+- With the `spectrum` column, it's two of the orders 0, 1 and 2 at one of those voltages. It's at
+  0 V only if there's no other to try, since that spectrum would be left out.
+  The forecast is the lower order's percentage of their sum. Both heights are forecast at the
   calibration's lowest total. An expected height under the floor counts as the floor, and a range
   that starts under the floor, with its noise, starts at 0. Ties go to the lower voltage, and then
   the lower orders.
