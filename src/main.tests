@@ -844,3 +844,31 @@ test "spectra that are left out are named, and change nothing else" (
     expect run_labeled(rows.join("\n"), "--want 0=50") == CommandResult { stdout }
   })
 }
+
+test "two peaks that separate nothing still aren't proposed at 0 V" with scenarios {
+  expected = """
+    Fitted 2 peaks (0 under the floor) in 1 spectrum, trying Vpi from 1.500 V to 2000 V.
+
+    2 calibrations fit comparably well:
+      #  Vpi (V)       range (V)   rad/V  lowest total  chi-square
+      1    3.397  3.352 to 3.444  0.9249         827.1        0.00
+      2    2.198  2.185 to 2.211   1.429          1842        0.00
+
+    Each spectrum, by calibration 1:
+      spectrum  peaks  total height  chi-square
+             a      2         827.1        0.00
+
+    To tell them apart, measure orders 0 and 1 at 0.01 V, add them as one new spectrum and run again:
+      #  order 0 / sum               range
+      1        99.639%  99.374% to 100.00%
+      2        99.837%  99.718% to 100.00%
+    No two peaks were found that are sure to separate any of them. These come closest.
+
+    """
+
+  options = "- --floor 3 --limit 0.05 --step 0.01 --min-vpi 1.5"
+  with_tool(() => {
+    expect run_command(options, input: "volts,order,height,spectrum\n2,0,80,a\n2,1,280,a\n")
+      == CommandResult { stdout: expected }
+  })
+}

@@ -184,6 +184,9 @@ pub fn propose(measured: Measurements, findings: Findings, generator: Generator)
   claim (result.paired_with is not none) == measured.is_labeled
   claim if result.paired_with is some(second) { result.order < second <= 2 }
 
+  // A spectrum at 0 V would be left out, so it's only proposed if not even one step is allowed.
+  claim if result.paired_with is not none and result.volts == 0 { generator.limit < generator.step }
+
   // No choice that was tried parts more pairs.
   claim every merit(_) returned scored { scored.pairs_apart <= result.pairs_apart }
 
@@ -191,7 +194,8 @@ pub fn propose(measured: Measurements, findings: Findings, generator: Generator)
   choices = choices_to_try(measured)
   last_step = generator.last_step()
   var best = Proposal { volts: 0, order: 0, forecasts: [], pairs_apart: 0 }
-  var best_merit: Merit? = none, steps = 0
+  var best_merit: Merit? = none
+  var steps = if measured.is_labeled { min(1, last_step) } else { 0 }
   loop {
     invariant can_measure(measured, best.order)
     invariant if best_merit is some(top) { top.pairs_apart == best.pairs_apart }

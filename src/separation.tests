@@ -194,12 +194,26 @@ test "whichever rival is right, the proposed pair leaves just that one, at anoth
   expect left.size == 1 and left[0].best.strength.is_near(truth.strength, 1e-4)
 }
 
-test "a tie between pairs goes to the lowest voltage and orders" {
+test "a tie between pairs goes to the lowest voltage above 0, and the lowest orders" {
   measured = Bench { strength: 0.92 }.measure_drifting([two_peaks])
   found = calibration.find(measured, searched)
   twins = Findings { ..found, rivals: List.filled(2, found.rivals[0]) }
   proposal = propose(measured, twins, usual_generator)
-  expect proposal.volts == 0 and proposal.order == 0 and proposal.paired_with == 1
+  expect proposal.volts == 0.05 and proposal.order == 0 and proposal.paired_with == 1
+}
+
+test "a pair is only proposed at 0 V if there's no other voltage to try" {
+  measured = Bench { strength: 0.92 }.measure_drifting([two_peaks])
+  (highest, volts) = each((0.049, Volts(0)), (0.05, Volts(0.05)))
+  generator = usual_generator.up_to(highest)
+  expect propose(measured, calibration.find(measured, searched), generator).volts == volts
+}
+
+test "a single peak may be proposed at 0 V" {
+  // These rivals have different totals, which the undriven carrier shows best.
+  measured = Bench { strength: 0.92 }.measure([2.2], [0, 1])
+  generator = Generator { step: 0.01, limit: 0.05 }
+  expect propose(measured, calibration.find(measured, searched), generator).volts == 0
 }
 
 // One peak's lowest, expected and highest heights at a fixed total, with the usual floor of 3.
@@ -252,7 +266,8 @@ test "no step and pair of orders do better than the proposed pair" (
   (pairs_apart, least_clearance) = plain_merit(proposal.forecasts)
   expect proposal.forecasts.size == findings.rivals.size and proposal.pairs_apart == pairs_apart
   pairs: List<(Order, Order)> = [(0, 1), (0, 2), (1, 2)]
-  for setting in 0..=Int(steps) {
+  expect (proposal.volts == 0) == (steps == 0)
+  for setting in min(1, Int(steps))..=Int(steps) {
     for orders in pairs {
       forecasts = findings.rivals.map(rival => plain_pair(rival, F64(step * setting), orders))
       expect plain_merit(forecasts) <= (pairs_apart, least_clearance + 1e-9)
