@@ -118,7 +118,7 @@ fn plain_misfit(measured: Measurements, strength: F64) -> F64 {
 }
 
 fn plain_least(own: [peaks.Peak], noise: Noise, strength: F64) -> F64 {
-  amplitudes = Bessel.jn(own.map(peak => peak.order), own.map(peak => strength * peak.volts))
+  amplitudes = Bessel.jn(own.map(peak => peak.order.abs()), own.map(peak => strength * peak.volts))
 
   var low = -10.0, high = 60.0
   for _ in 0..60 {

@@ -2,7 +2,7 @@
 import csv
 import format
 import unicode
-import ./bessel { Order, max_order }
+import ./bessel { max_order }
 
 // These ranges take any unit, and keep the fit's squares and ratios finite.
 pub type Magnitude = F64 where 1e-30 <= it <= 1e30, "has to be from 1e-30 to 1e30"
@@ -28,7 +28,8 @@ pub fn Noise.deviation(self, height: F64) -> F64 {
 // A peak under the floor keeps no height, so the fit can't come to depend on one.
 pub type Reading = seen(Height) | under_floor
 
-pub data Peak { volts: F64, order: Order, reading: Reading }
+// Orders n and -n are equally tall, so the sign only serves to name the peak.
+pub data Peak { volts: F64, order: SignedOrder, reading: Reading }
 
 pub fn Noise.reading(self, height: Height) -> Reading {
   claim if height < @floor { result is :under_floor } else { result == :seen(height) }
@@ -82,7 +83,9 @@ spec fn is_informative(peaks: [Peak]) -> Bool {
   (any peak in peaks { peak.reading is :seen(_) })
     and (any peak in peaks { peak.volts != 0.0 })
     and any peak in peaks {
-      any other in peaks { peak.volts != other.volts or peak.order != other.order }
+      any other in peaks {
+        peak.volts != other.volts or peak.order.abs() != other.order.abs()
+      }
     }
 }
 
@@ -92,7 +95,7 @@ fn says_nothing(peaks: [Peak]) -> Bool {
 
   peaks.all(peak => peak.reading is :under_floor)
     or peaks.all(peak => peak.volts == 0.0)
-    or peaks.all(peak => peak.volts == peaks[0].volts and peak.order == peaks[0].order)
+    or peaks.all(peak => peak.volts == peaks[0].volts and peak.order.abs() == peaks[0].order.abs())
 }
 
 // All of the peaks that have one label.
@@ -152,14 +155,14 @@ fn read_rows(text: Str) -> List<Row> {
 }
 
 spec fn Peak.is_from(self, row: Row, floor: F64) -> Bool {
-  @volts == row.volts and @order == row.order.abs() and match @reading {
+  @volts == row.volts and @order == row.order and match @reading {
     :under_floor => row.height < floor
     :seen(height) => height == row.height and height >= floor
   }
 }
 
 fn Row.peak(self, noise: Noise) -> Peak {
-  Peak { volts: @volts, order: @order.abs(), reading: noise.reading(@height) }
+  Peak { volts: @volts, order: @order, reading: noise.reading(@height) }
 }
 
 type Label = Text

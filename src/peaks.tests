@@ -6,7 +6,7 @@ test "a height is kept only from the floor up" {
   measured = parse_rows("1.5,0,80\n2,-1,3\n0,2,2.99\n1,3,-0.4\n")
   expect measured.peaks == [
     Peak { volts: 1.5, order: 0, reading: :seen(80.0) },
-    Peak { volts: 2.0, order: 1, reading: :seen(3.0) },
+    Peak { volts: 2.0, order: -1, reading: :seen(3.0) },
     Peak { volts: 0.0, order: 2, reading: :under_floor },
     Peak { volts: 1.0, order: 3, reading: :under_floor },
   ]
@@ -38,7 +38,7 @@ expect parse_rows("0,0,100\n0,1,0\n") fails Unusable.never_driven
 
 expect Noise { floor: 9.0, background: 3.0, scatter: 0.25 }.deviation(16.0) == 5.0
 
-fn peak(volts: F64, order: Order, height: Height) -> Peak {
+fn peak(volts: F64, order: SignedOrder, height: Height) -> Peak {
   Peak { volts, order, reading: noise.reading(height) }
 }
 
@@ -46,6 +46,7 @@ test says_nothing {
   [peak(1.0, 0, 2.9), peak(2.0, 1, 0.0)]                       => true
   [peak(0.0, 0, 90.0), peak(0.0, 1, 5.0)]                      => true
   [peak(1.0, 1, 90.0), peak(1.0, 1, 0.0)]                      => true
+  [peak(1.0, 1, 90.0), peak(1.0, -1, 80.0)]                    => true
   [peak(1.0, 0, 90.0)]                                         => true
   [peak(1.0, 0, 0.0), peak(1.0, 1, 3.0)]                       => false
   [peak(0.0, 0, 90.0), peak(1.0, 0, 0.0)]                      => false

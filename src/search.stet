@@ -36,7 +36,7 @@ fn amplitudes(measured: Measurements, strength: F64) -> List<F64> {
   }
 
   Bessel.jn(
-    measured.peaks.map(peak => peak.order),
+    measured.peaks.map(peak => peak.order.abs()),
     measured.peaks.map(peak => strength * peak.volts),
   )
 }
@@ -57,7 +57,7 @@ spec fn asks_for(measured: Measurements, strength: F64, orders: [Order], depths:
   orders.size == measured.peaks.size
     and depths.size == orders.size
     and every i, peak in measured.peaks {
-      orders[i] == peak.order and identical(depths[i], strength * peak.volts)
+      orders[i] == peak.order.abs() and identical(depths[i], strength * peak.volts)
     }
 }
 

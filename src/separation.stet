@@ -138,14 +138,14 @@ fn Merit.beats(self, other: Merit) -> Bool {
 
 // The peaks nearest the carrier, and any others that the instrument is known to reach.
 spec fn can_measure(measured: Measurements, order: Order) -> Bool {
-  order <= 2 or any peak in measured.peaks { peak.order == order }
+  order <= 2 or any peak in measured.peaks { peak.order.abs() == order }
 }
 
 fn orders_to_try(measured: Measurements) -> List<Order> {
   claim every order: Order { result.has(order) == can_measure(measured, order) }
 
   var orders = Set<Order>.of([0, 1, 2])
-  for peak in measured.peaks { orders.add(peak.order) }
+  for peak in measured.peaks { orders.add(peak.order.abs()) }
   orders.keys()
 }
 

@@ -65,7 +65,7 @@ test "a generator with very many steps is searched quickly" {
 test "an order in the file is proposed if it does better than those near the carrier" {
   // Order 6 is dark at 0.3 V for every rival, so it only says that the instrument reaches it.
   carrier = Bench { strength: 0.92 }.measure([0.0, 2.2], [0])
-  dark = Peak { volts: 0.3, order: 6, reading: :under_floor }
+  dark = Peak { volts: 0.3, order: each(6, -6), reading: :under_floor }
   wide = Measurements(carrier.peaks + [dark], carrier.noise)
   findings = calibration.find(carrier, searched)
   generator = Generator { step: 5, limit: 5 }
