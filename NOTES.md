@@ -52,6 +52,7 @@
   That allows for faint peaks that noise lifted over the floor, but unseen peaks alone excuse nothing.
   The fitted Vpi isn't corrected for such peaks.
 - Of peaks that tie for worst, the one in the earlier spectrum is named, and then the earlier row.
+  Peaks tie if what they add differs by at most a billionth of it, so that rounding doesn't choose.
 - The worst peak is given by its order, with a minus sign if my file has one, its voltage, any label,
   its height and the height that calibration 1 predicts from its spectrum's total. The voltage and
   the heights have four figures. A report without the warning names no peak.

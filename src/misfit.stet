@@ -61,6 +61,12 @@ fn weight(peak: Peak, noise: Noise) -> F64 {
   1.0 / noise.deviation(tallest_allowed(peak.reading, noise))
 }
 
+// What one peak adds to the chi-square, if it's predicted to have this height.
+pub fn of_peak(peak: Peak, noise: Noise, predicted: F64) -> F64 {
+  error = overshoot(peak.reading, noise.floor, Range.at(predicted)) * weight(peak, noise)
+  error * error
+}
+
 // Whether each range is of one value.
 spec fn are_exact(shares: [Range]) -> Bool {
   every share in shares { identical(share.low, share.high) }
