@@ -5,6 +5,7 @@ import ./drive { Division, Recommendation, Verdict }
 import ./generator { Generator }
 import ./peaks { Magnitude, Measurements }
 import ./separation { Proposal }
+import ./worst_peak { WorstPeak }
 
 pub data Request {
   generator: Generator,
@@ -16,11 +17,13 @@ pub data Request {
 pub data Analysis {
   searched: Range,
   rivals: List<Calibration>,
-  is_poor_fit: Bool,
+  worst: WorstPeak?,  // By the first rival, or none unless the fit is poor.
   proposal: Proposal?,
   drives: List<Recommendation>,  // One for each rival, or none if no division is wanted.
   verdict: Verdict?,             // None if no division is wanted.
 }
+
+pub fn Analysis.is_poor_fit(self) -> Bool { @worst is not none }
 
 pub table BadRange | message: Str {
   empty            | "--min-vpi has to be below --max-vpi (by default 1/10 and 1000 times the top voltage)"
@@ -69,7 +72,7 @@ pub fn analyze(measured: Measurements, request: Request) -> Analysis {
   // The fit is judged by the first of them.
   claim if succeeds {
     any calibration.is_poor_fit(_, judged) returned is_poor {
-      identical(judged, result.rivals[0].best) and is_poor == result.is_poor_fit
+      identical(judged, result.rivals[0].best) and is_poor == result.is_poor_fit()
     }
   }
 
@@ -85,7 +88,7 @@ pub fn analyze(measured: Measurements, request: Request) -> Analysis {
   // A voltage is never settled on a poor fit, or if some rival's range could miss the division.
   claim if succeeds and result.verdict is some(:settled(volts)) {
     request.generator.allows(volts)
-      and not result.is_poor_fit
+      and not result.is_poor_fit()
       and result.drives.size == result.rivals.size
       and every advice in result.drives {
         advice.volts == volts and request.wanted.is_met_throughout(advice)
@@ -100,7 +103,7 @@ pub fn analyze(measured: Measurements, request: Request) -> Analysis {
   }
 
   claim if succeeds and result.verdict is some(:tentative(volts)) {
-    request.generator.allows(volts) and not result.is_poor_fit
+    request.generator.allows(volts) and not result.is_poor_fit()
   }
 
   // A division is called out of reach just if no rival's voltage gives it.
@@ -120,6 +123,7 @@ pub fn analyze(measured: Measurements, request: Request) -> Analysis {
   }
 
   is_poor_fit = calibration.is_poor_fit(measured, rivals[0].best)
+  worst: WorstPeak? = if is_poor_fit { worst_peak.find(measured, rivals[0].best) } else { none }
   var drives = List<Recommendation>(), verdict: Verdict? = none
   if not request.wanted.targets.is_empty() {
     for rival in rivals {
@@ -129,5 +133,5 @@ pub fn analyze(measured: Measurements, request: Request) -> Analysis {
     verdict = drive.verdict(drives, is_poor_fit)
   }
 
-  Analysis { searched, rivals, is_poor_fit, proposal, drives, verdict }
+  Analysis { searched, rivals, worst, proposal, drives, verdict }
 }

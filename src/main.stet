@@ -101,7 +101,7 @@ fn run(options: Options) -> u8 {
   claim if succeeds {
     any analysis.analyze(analyzed, _) returned analysis {
       io.printed() == report.text(analyzed, analysis).bytes
-        and result == if analysis.is_poor_fit { 1 } else { 0 }
+        and result == if analysis.is_poor_fit() { 1 } else { 0 }
     }
   }
 
@@ -111,7 +111,7 @@ fn run(options: Options) -> u8 {
     fail Failure { exit_code: lost_output, message: "the report is incomplete: {e}" }
   }
 
-  if found.is_poor_fit { poor_fit } else { 0 }
+  if found.is_poor_fit() { poor_fit } else { 0 }
 }
 
 fn main() -> u8 {

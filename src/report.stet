@@ -11,6 +11,7 @@ import ./misfit { Fit }
 import ./peaks { Measurements, Spectrum }
 import ./search { Trial }
 import ./separation { Forecast, Proposal }
+import ./worst_peak { WorstPeak }
 
 // Lines up the rows under their headings, indented.
 fn columns(headings: List<Text>, rows: List<List<Text>>) -> Text {
@@ -43,6 +44,18 @@ const poor_fit_warning = """
   Check the peaks, --noise, --scatter and --min-vpi.
 
   """
+
+fn worst_peak_line(worst: WorstPeak) -> Text {
+  var peak = "order {worst.peak.order} at {significant(worst.peak.volts, 4)} V"
+  if worst.label is some(label) { peak += " in spectrum {printf.replace_control_chars(label)}" }
+  height: Text = match worst.peak.reading {
+    :seen(seen) => significant(seen, 4)
+    :under_floor => "under the floor"  // The number that was written for it may change nothing.
+  }
+
+  expected = significant(worst.expected, 4)
+  "Worst peak by calibration 1: {peak}, measured {height}, expected {expected}.\n"
+}
 
 fn calibration_row(index: Int, rival: Calibration) -> List<Text> {
   vpi = invert(rival.best.strength)
@@ -228,7 +241,7 @@ pub fn text(measured: Measurements, analysis: Analysis) -> Text {
     result.contains(each_spectrum(measured.spectra, analysis.rivals[0].best))
   }
 
-  claim if analysis.is_poor_fit { result.contains(poor_fit_warning) }
+  claim if analysis.is_poor_fit() { result.contains(poor_fit_warning) }
   claim if analysis.proposal is some(next) {
     result.contains(next_measurement(next, measured.noise.floor))
   }
@@ -238,7 +251,7 @@ pub fn text(measured: Measurements, analysis: Analysis) -> Text {
   }
 
   var sections: List<Text> = [summary(measured, analysis)]
-  if analysis.is_poor_fit { sections.push(poor_fit_warning) }
+  if analysis.worst is some(worst) { sections.push(poor_fit_warning + worst_peak_line(worst)) }
   sections.push(calibrations(analysis, measured.is_labeled))
   if measured.is_labeled {
     sections.push(each_spectrum(measured.spectra, analysis.rivals[0].best))

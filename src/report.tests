@@ -58,7 +58,7 @@ fn cautions(doubtful: Calibration) -> List<Text> {
   analysis = Analysis {
     searched: Range { low: 0.1, high: 10.0 },
     rivals: [rival(5.0, 5.1), doubtful],
-    is_poor_fit: false,
+    worst: none,
     proposal: none,
     drives: [],
     verdict: none,
