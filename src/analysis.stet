@@ -76,6 +76,11 @@ pub fn analyze(measured: Measurements, request: Request) -> Analysis {
     }
   }
 
+  // So is the peak that's blamed for a poor fit.
+  claim if succeeds and result.worst is some(worst) {
+    worst.is_worst_by(result.rivals[0].best, measured)
+  }
+
   // There's a measurement to make whenever there are rivals, and a voltage for each of them
   // whenever a division is wanted.
   claim if succeeds { (result.proposal is not none) == (result.rivals.size > 1) }

@@ -30,6 +30,26 @@ pub spec fn chi_square(peaks: [Peak], noise: Noise, shares: [F64], total: F64, c
   }
 }
 
+// One peak's term in the chi-square.
+pub spec fn term(peak: Peak, noise: Noise, predicted: F64) -> F64 {
+  match peak.reading {
+    :under_floor if predicted > noise.floor => squared_error(predicted, noise.floor, noise)
+    :seen(height) if predicted < height or predicted > height =>
+      squared_error(predicted, height, noise)
+    else => 0.0
+  }
+}
+
+// The chi-square grows by each peak's term, and by nothing else.
+pub proof fn adds_each_term(peaks: [Peak], noise: Noise, shares: [F64], total: F64, at: Int) {
+  require 0 <= at < peaks.size, shares.size == peaks.size
+
+  spec others = chi_square(peaks, noise, shares, total, at)
+  spec sum = chi_square(peaks, noise, shares, total, at + 1)
+  spec added = term(peaks[at], noise, total * shares[at])
+  claim identical(sum, others + added) or (added == 0.0 and identical(sum, others))
+}
+
 // How far the predicted heights lie above a reading, or if it's negative, below it.
 fn overshoot(reading: Reading, floor: F64, predicted: Range) -> F64 {
   // A peak under the floor counts against just those predictions that are above the floor.
@@ -63,7 +83,11 @@ fn weight(peak: Peak, noise: Noise) -> F64 {
 
 // What one peak adds to the chi-square, if it's predicted to have this height.
 pub fn of_peak(peak: Peak, noise: Noise, predicted: F64) -> F64 {
-  error = overshoot(peak.reading, noise.floor, Range.at(predicted)) * weight(peak, noise)
+  claim identical(result, term(peak, noise, predicted))
+
+  over = overshoot(peak.reading, noise.floor, Range.at(predicted))
+  if over == 0.0 { return 0.0 }
+  error = over * weight(peak, noise)
   error * error
 }
 

@@ -242,6 +242,11 @@ pub fn text(measured: Measurements, analysis: Analysis) -> Text {
   }
 
   claim if analysis.is_poor_fit() { result.contains(poor_fit_warning) }
+  claim if analysis.worst is some(worst) {
+    result.contains(poor_fit_warning + worst_peak_line(worst))
+  }
+
+  claim if not analysis.is_poor_fit() { worst_peak_line never called }
   claim if analysis.proposal is some(next) {
     result.contains(next_measurement(next, measured.noise.floor))
   }

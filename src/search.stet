@@ -5,7 +5,7 @@
 // what's left is cut finer.
 import ./bessel { Bessel, Order, Range }
 import ./misfit { Fit }
-import ./peaks { Measurements }
+import ./peaks { Measurements, Spectrum }
 
 // How far a chi-square can be above the best one and still be comparable: three standard
 // deviations.
@@ -82,14 +82,39 @@ pub fn trial(measured: Measurements, strength: F64) -> Trial {
   trial_of(measured, strength, amplitudes(measured, strength))
 }
 
+// Whether each height is its spectrum's total times the share that jn gave, at the trial's
+// strength.
+pub spec fn Trial.predicts(self, measured: Measurements, predicted: [F64]) -> Bool {
+  predicted.size == measured.peaks.size
+    and any Bessel.jn(orders, depths) returned answer {
+      asks_for(measured, @strength, orders, depths)
+        and @has_heights(measured.spectra, answer, predicted)
+    }
+}
+
+spec fn Trial.has_heights(self, spectra: [Spectrum], amplitudes: [F64], predicted: [F64]) -> Bool {
+  every i, spectrum in spectra {
+    every at in spectrum.start..spectrum.end {
+      i < @fits.size
+        and at < predicted.size
+        and at < amplitudes.size
+        and identical(predicted[at], @fits[i].total * (amplitudes[at] * amplitudes[at]))
+    }
+  }
+}
+
 // The height that a trial predicts for each peak, from its own spectrum's total.
 pub fn heights(measured: Measurements, tried: Trial) -> List<F64> {
+  claim tried.predicts(measured, result)
+
   found = amplitudes(measured, tried.strength)
   var predicted = List<F64>()
   for i, spectrum in measured.spectra {
-    for amplitude in found[spectrum.start..spectrum.end] {
-      predicted.push(tried.fits[i].total * amplitude * amplitude)
-    }
+    invariant predicted.size == if i == 0 { 0 } else { measured.spectra[i - 1].end }
+    invariant tried.has_heights(measured.spectra[..i], found, predicted)
+
+    (own, total) = (found[spectrum.start..spectrum.end], tried.fits[i].total)
+    predicted.append(own.map(amplitude => total * (amplitude * amplitude)))
   }
 
   predicted
