@@ -46,3 +46,10 @@ grep -q 'One calibration survives' report
 grep -q '^  1  *3\.141[56]' report
 test "$(grep -c ' scan [0-9]*  *21  ' report)" = 500
 grep -qx 'Set 2.405 V.' report
+
+# One reading among them is twice as tall as it should be, and is named. The rest scatter by 0.8%.
+awk -F, -v OFS=, '$1 == 2 && $2 == -1 { $3 = 600 } { print }' drifting.csv > spoiled.csv
+code=0
+"$PROGRAM" spoiled.csv --floor 3 --limit 5 --step 0.005 --scatter 0.8 > report || code=$?
+test "$code" = 1
+grep -q '^Worst peak .*: order -1 at 2.000 V in spectrum scan 200, measured 600.0,' report
