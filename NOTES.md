@@ -68,11 +68,10 @@
   adding the peak would take a rival out of the next run's search: at ten times the lowest rival's
   Vpi, or with `--min-vpi`, at a depth of 10,000 rad for that Vpi.
 - With the `spectrum` column, it's two of the orders 0, 1 and 2 at one of those voltages. It's at
-  0 V only if there's no other to try, since that spectrum would be left out.
-  The forecast is the lower order's percentage of their sum. Both heights are forecast at the
-  calibration's lowest total. An expected height under the floor counts as the floor, and a range
-  that starts under the floor, with its noise, starts at 0. Ties go to the lower voltage, and then
-  the lower orders.
+  0 V only if there's no other to try, since that spectrum would be left out. The forecast is the
+  lower order's percentage of their sum. Both heights are forecast at the calibration's lowest
+  total. An expected height under the floor counts as the floor, and a range that starts under the
+  floor, with its noise, starts at 0. Ties go to the lower voltage, and then the lower orders.
 - `--limit` and `--step` have at most 9 decimal places, and steps are counted from 0 V. Measured
   voltages may be above the limit or between steps.
 - To keep the arithmetic finite, orders go up to 10,000, depths are searched up to 10,000 rad, and

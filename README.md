@@ -53,6 +53,8 @@ A wanted share is for one peak, so this makes the carrier and each first sideban
 
 Heights are taken to be uncertain by a third of the floor and by 2%, which `--noise` and `--scatter` change. `--scatter` is a percentage of the measured height, so above about 10%, good data is sometimes called a poor fit.
 
+The fit isn't corrected for faint peaks that noise lifts over the floor. Hundreds of sidebands that are all near the floor pull Vpi low by more than its range, so drive harder.
+
 Only the range of Vpi on the report's first line is searched, which `--min-vpi` and `--max-vpi` change. If that cuts off a calibration's range, its division is at best "uncertain", and the report doesn't say "Set". `--help` lists the options, and NOTES.md has the assumptions.
 
 It exits with 1 if no calibration fits within the noise, 2 for bad input and 3 if the report couldn't be written.
@@ -99,7 +101,23 @@ A spectrum is left out, and named on the report's second line, if all its peaks 
 
     printf 'volts,order,height,spectrum\n0,0,1000,a\n2.6,0,0,a\n' | tmp/main - --floor 3 --limit 5 --step 0.01 --min-vpi 2 --want 0=0
 
-To tell rivals apart, the report asks for two peaks as one new spectrum, and forecasts the lower order's height as a percentage of their sum. The forecasts are for the lowest power so far.
+To tell rivals apart, the report asks for two peaks as one new spectrum, and forecasts the lower order's height as a percentage of their sum. The forecasts are for the lowest power so far. A spectrum at 0 V would be left out, so it's only asked for if there's no other voltage to try.
+
+## If the fit is poor
+
+The warning names the peak that adds most to calibration 1's chi-square. Here 283.9 was misread as 400:
+
+    $ sed s/283.9/400/ examples/drifting.csv | tmp/main - --floor 3 --limit 5 --step 0.01
+    Fitted 12 peaks (1 under the floor) in 3 spectra, trying Vpi from 0.3000 V to 3000 V.
+
+    Warning: no calibration fits these peaks within their noise, so don't rely on what follows.
+    Check the peaks, --noise, --scatter and --min-vpi.
+    Worst peak by calibration 1: order 1 at 2.000 V in spectrum b, measured 400.0, expected 303.0.
+    ...
+
+This is only a pointer: a reading that's far too low can drag the fit, so that a good peak is named. With 28.39 in place of 400, it names order -1.
+
+If the peak is under the floor, the line says "measured under the floor", since the number that you wrote for it changes nothing.
 
 ## What's proved
 
@@ -111,7 +129,8 @@ These hold whatever `jn` returns, for any run that finishes.
 - **Rivals.** Of the dips that the search found, each one whose chi-square is within 9 of the best becomes a calibration, and gets a row for the report's table. Finding the dips and their ranges, widening that margin, the order of the rows, their figures and laying out the table are only tested.
 - **"Set".** A voltage is only called settled if the fit wasn't judged poor, it's the voltage of every calibration, no calibration's range stops at an end of the search, and each wanted share's bounds over each calibration's whole range are within the tolerance. That those bounds hold the true share, and the wording of the verdict and of the cautions, are only tested.
 - **Warnings.** If the fit is judged poor, the report has the warning, and the exit code that goes with the report is 1. A division is called out of reach exactly when no calibration's voltage gives it by the predicted shares, and the report has that verdict. Judging the fit, predicting the shares and finding the best voltage are only tested.
-- **The next measurement.** There's one whenever there are rivals, and it's of order 0, 1, 2 or one in the file. With labeled spectra, it's two different orders from 0, 1 and 2. Nothing that was tried separates more pairs of rivals. That all of the right peaks are tried, the forecasts and the count of pairs are only tested.
+- **The worst peak.** A poor fit's warning is followed by the line for one peak, and that line isn't made for any other fit. By the heights that calibration 1 predicts from each spectrum's total, no peak adds more to the chi-square than that one, apart from a billionth that allows for rounding. It's the first fitted peak that comes so close, and it has its own signed order, voltage, reading, label and predicted height. That `jn` repeats the answers that it gave the fit, the order of the spectra, the line's wording and figures, and that the rest of the report is unchanged are only tested.
+- **The next measurement.** There's one whenever there are rivals, and it's of order 0, 1, 2 or one in the file. With labeled spectra, it's two different orders from 0, 1 and 2, and at 0 V only if the first step is above the highest voltage that may be tried. Nothing that was tried separates more pairs of rivals. That all of the right peaks are tried, the forecasts and the count of pairs are only tested.
 - **Options.** The floor, noise, scatter, limit, step, wanted shares, tolerance and range of Vpi are passed to the analysis as they were parsed, and the report of that analysis is what's printed. Parsing the command line, turning the range of Vpi into strengths to search, and exiting are only tested.
 
 ## What's tested or checked
@@ -123,6 +142,7 @@ These hold whatever `jn` returns, for any run that finishes.
 - The proposed measurement is compared with trying every step and order, on generators of up to 400 steps. Making it leaves only the true calibration, in a case with three rivals, and it never takes a rival out of the next run's search. Its forecasts come from five strengths in each range, so they're close estimates and not strict bounds.
 - A proposed pair of peaks is compared with trying every step and pair, on generators of up to 255 steps. Measuring it at another power leaves only the true calibration, in a case with three rivals.
 - Exact spectra whose powers differ by up to twelve decades have to keep the true calibration, and not be a poor fit. So do nearly all of 100 noisy sweeps with 5% drift. Spectra that say nothing are mixed into a file, and may only add their line to the report.
+- The worst peak is compared with working out each row's part of the chi-square, on generated files with bad readings.
 - Simulated noise seldom makes a poor fit at the default `--scatter`, and listing unseen peaks doesn't hide one.
 - The printed report is read back on generated input, for every rival and for voltages that the generator can give, and for no "Set" or "met" from a range that it says is cut off. Its cautions and the refusals of bad input are tested on examples.
 
