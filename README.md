@@ -121,17 +121,17 @@ If the peak is under the floor, the line says "measured under the floor", since 
 
 ## What's proved
 
-These hold whatever `jn` returns, for any run that finishes.
+These hold for any run that prints a report, whatever `jn` returns. They all rest on some jobs that are only tested: reading the command line and the CSV, accepting good input, working out each height's standard deviation, and putting the best calibration first. The report's wording, figures and layout are only tested too.
 
-- **Voltages.** Every voltage that the analysis recommends, to drive or to measure at, is a whole number of the generator's steps from 0 up to the limit. Writing out its digits is only tested.
-- **The noise floor.** Each row of the file becomes a peak, unless its spectrum is left out, and one below the floor keeps no height. In each calibration's chi-square, such a peak counts only if that calibration predicts it above the floor, and then by the excess. Reading the CSV, each height's standard deviation and choosing the best total height are only tested.
-- **Spectra.** A labeled spectrum has just the rows with its label. It's left out exactly when the rule above says so, and then the analysis gets nothing of it but its label, and the report has the line for those labels. Each other spectrum's chi-square is that of its own peaks at its own total, and a calibration's is their sum. Finding the column, trimming labels, the order of first appearance, the wording, and that a change of power makes no poor fit and loses no calibration are only tested.
-- **Rivals.** Of the dips that the search found, each one whose chi-square is within 9 of the best becomes a calibration, and gets a row for the report's table. Finding the dips and their ranges, widening that margin, the order of the rows, their figures and laying out the table are only tested.
-- **"Set".** A voltage is only called settled if the fit wasn't judged poor, it's the voltage of every calibration, no calibration's range stops at an end of the search, and each wanted share's bounds over each calibration's whole range are within the tolerance. That those bounds hold the true share, and the wording of the verdict and of the cautions, are only tested.
-- **Warnings.** If the fit is judged poor, the report has the warning, and the exit code that goes with the report is 1. A division is called out of reach exactly when no calibration's voltage gives it by the predicted shares, and the report has that verdict. Judging the fit, predicting the shares and finding the best voltage are only tested.
-- **The worst peak.** A poor fit's warning is followed by the line for one peak, and that line isn't made for any other fit. By the heights that calibration 1 predicts from each spectrum's total, no peak adds more to the chi-square than that one, apart from a billionth that allows for rounding. It's the first fitted peak that comes so close, and it has its own signed order, voltage, reading, label and predicted height. That `jn` repeats the answers that it gave the fit, the order of the spectra, the line's wording and figures, and that the rest of the report is unchanged are only tested.
-- **The next measurement.** There's one whenever there are rivals, and it's of order 0, 1, 2 or one in the file. With labeled spectra, it's two different orders from 0, 1 and 2, and at 0 V only if the first step is above the highest voltage that may be tried. Nothing that was tried separates more pairs of rivals. That all of the right peaks are tried, the forecasts and the count of pairs are only tested.
-- **Options.** The floor, noise, scatter, limit, step, wanted shares, tolerance and range of Vpi are passed to the analysis as they were parsed, and the report of that analysis is what's printed. Parsing the command line, turning the range of Vpi into strengths to search, and exiting are only tested.
+- **Voltages.** Every recommended voltage, to drive or to measure at, is a whole number of the generator's steps from 0 up to the limit.
+- **The noise floor.** Each row of the file becomes a peak, unless its spectrum is left out. A peak below the floor keeps no height. It counts against a calibration only if that calibration predicts it above the floor, and then by the excess. Choosing the best total height is only tested.
+- **Spectra.** A labeled spectrum has just the rows with its label. It's left out exactly when the rule under "If the laser's power drifts" says so, and then it's named in the report and none of its rows are fitted. Each other spectrum's chi-square is that of its own peaks at its own total, and a calibration's is their sum. That spectra are listed once each, in order of first appearance, is only tested. So is that a change of power makes no poor fit and loses no calibration.
+- **Rivals.** Of the dips in the chi-square that the search found, each one within 9 of the best is listed as a calibration. Finding the dips and their ranges, and widening that margin for noisy peaks, are only tested.
+- **"Set".** You're told to set a voltage only if the fit wasn't judged poor, every calibration gives that voltage, and no calibration's range stops at an end of the search. Each wanted share's bounds, over each calibration's whole range, also have to be within the tolerance. That those bounds hold the true share is only tested.
+- **Warnings.** If the fit is judged poor, the report has the warning, and its exit code is 1. A division is called out of reach exactly when, by the predicted shares, no calibration's voltage gives it. Judging the fit, predicting the shares, finding the best voltage and exiting with that code are only tested.
+- **The worst peak.** A poor fit's warning names one peak, and no other report does. By calibration 1's predicted heights, no peak adds more to the chi-square than that one. Peaks within a billionth of the most count as a tie, and the first is named. The order, voltage, label and heights that are given are that peak's own. That these predictions match the fit's, which needs `jn` to repeat its answers, is only tested. So is that the rest of the report is unchanged.
+- **The next measurement.** One is proposed whenever there are rivals. The search for it picks order 0, 1, 2 or one in the file. With labeled spectra, it picks two different orders from 0, 1 and 2, and picks 0 V only if it may not try even one step. How high it may go, the forecasts, and that the measurement in the report is the one that best separates the rivals are only tested.
+- **Options.** The floor, noise, scatter, limit, step, wanted shares, tolerance and range of Vpi reach the analysis as they were read, and the report of that analysis is what's printed. That the search covers that range of Vpi is only tested.
 
 ## What's tested or checked
 
