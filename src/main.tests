@@ -1129,3 +1129,123 @@ test "a label can't break the worst peak's line, or turn it round" with scenario
     )
   })
 }
+
+test "spectra from a laser that has dropped out don't outvote the bright ones" with scenarios {
+  input = """
+    volts,order,height,spectrum
+    5.0,-1,67.9,s0
+    5.0,0,85.2,s0
+    5.0,1,66.6,s0
+    4.99,-1,67.3,s1
+    4.99,0,85.8,s1
+    4.99,1,68.6,s1
+    4.98,-1,67.0,s2
+    4.98,0,85.2,s2
+    4.98,1,67.6,s2
+    4.97,-1,64.8,s3
+    4.97,0,88.4,s3
+    4.97,1,65.0,s3
+    4.96,-1,64.6,s4
+    4.96,0,91.2,s4
+    4.96,1,63.6,s4
+    2.71,-1,0.4,s229
+    2.71,0,3.2,s229
+    2.71,1,0.2,s229
+    2.2,-1,-0.0,s280
+    2.2,0,3.0,s280
+    2.2,1,-0.5,s280
+    1.33,-1,3.1,s367
+    1.33,0,0.1,s367
+    1.33,1,-0.4,s367
+    0.9,-1,3.6,s410
+    0.9,0,0.3,s410
+    0.9,1,-1.0,s410
+
+    """
+
+  expected = """
+    Fitted 15 peaks (0 under the floor) in 5 spectra, trying Vpi from 1.500 V to 5000 V.
+    Left out for saying nothing about Vpi: s229, s280, s367, s410.
+
+    2 calibrations fit comparably well:
+      #  Vpi (V)         range (V)    rad/V  lowest total  chi-square
+      1   3.3983  3.3903 to 3.4063  0.92446         991.3        3.82
+      2    11.78    11.71 to 11.85   0.2667         235.8       10.53
+
+    Each spectrum, by calibration 1:
+      spectrum  peaks  total height  chi-square
+            s0      3         991.3        1.35
+            s1      3          1005        0.35
+            s2      3          1001        1.73
+            s3      3         997.1        0.01
+            s4      3          1006        0.38
+
+    To tell them apart, measure orders 0 and 1 at 2.38 V, add them as one new spectrum and run again:
+      #  order 0 / sum             range
+      1         3.954%      0% to 6.769%
+      2         89.93%  88.48% to 91.31%
+    No two of these ranges overlap.
+
+    For the wanted division of light:
+      #   drive  order  wanted  expected           range  division
+      1  1.22 V      0   50.0%     49.9%  49.7% to 50.1%       met
+      2  4.22 V      0   50.0%     50.1%  49.6% to 50.5%       met
+    The voltage depends on which calibration is right, so settle that first.
+
+    """
+
+  with_tool(() => {
+    expect calibrate("-", "--want 0=50 --min-vpi 1.5", input) == CommandResult { stdout: expected }
+  })
+}
+
+test "--noise sets how tall a spectrum has to be, and just that height keeps it" with scenarios {
+  input = """
+    volts,order,height,spectrum
+    1,0,642.8,a
+    1,1,170.9,a
+    0.5,0,8.9,dim
+    0.5,1,0.3,dim
+    2,0,79.5,b
+    2,1,283.9,b
+    0.6,0,9,edge
+    0.6,1,1.1,edge
+    9,0,4.2,dark
+    9,1,3.3,dark
+
+    """
+
+  expected = """
+    Fitted 6 peaks (1 under the floor) in 3 spectra, trying Vpi from 2.000 V to 2000 V.
+    Left out for saying nothing about Vpi: dim, dark.
+
+    One calibration survives:
+      #  Vpi (V)       range (V)   rad/V  lowest total  chi-square
+      1    3.393  3.342 to 3.445  0.9260         10.53        0.54
+
+    Each spectrum, by calibration 1:
+      spectrum  peaks  total height  chi-square
+             a      2          1003        0.45
+             b      2         835.6        0.09
+          edge      2         10.53        0.00
+
+    For the wanted division of light:
+      #   drive  order  wanted  expected           range   division
+      1  1.22 V      0   50.0%     49.8%  48.6% to 50.9%  uncertain
+    Try 1.22 V, and measure there: the calibration's range could miss --tolerance.
+
+    """
+
+  with_tool(() => {
+    expect calibrate("-", "--noise 2 --min-vpi 2 --want 0=50", input)
+      == CommandResult { stdout: expected }
+  })
+}
+
+test "a file of dark spectra is refused, with the rule" with scenarios {
+  with_tool(() => {
+    expect run_labeled("1,0,5.9,a\n1,1,1.5,a\n2,0,0.8,b\n2,1,3.1,b\n") == refused(
+      "no spectrum says anything about Vpi: each needs a height of at least the floor plus three times --noise, a peak above 0 V, and two different orders or voltages"
+    )
+  })
+}
