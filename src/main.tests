@@ -1249,3 +1249,38 @@ test "a file of dark spectra is refused, with the rule" with scenarios {
     )
   })
 }
+
+// The floor, the noise and the heights are whole numbers of one unit, from 1e-25 to 1e20. So their
+// sums are exact here, though not as floats.
+data Dropout { unit: u8, floor: u8, noise: u8?, rows: List<DarkRow> }
+data DarkRow { volts: u8, order: i8, shortfall: u8, spectrum: u8 }
+
+test "a spectrum only counts once a height reaches the floor plus three times the noise" (
+  dropout: Dropout,
+) with scenarios {
+  set_time_limit(120s)
+  (unit, floor) = ("e{Int(dropout.unit) % 46 - 25}", Int(dropout.floor) + 1)
+  var options = "- --floor {floor}{unit} --limit 5 --step 0.05 --min-vpi 1.2 --want 0=50"
+  var needed = 2 * floor
+  if dropout.noise.map(drawn => Int(drawn) + 1) is some(noise) {
+    options += " --noise {noise}{unit}"
+    needed = floor + 3 * noise
+  }
+
+  bright = "volts,order,height,spectrum\n2.2,0,4090{unit},a\n2.2,1,32680{unit},a\n"
+  var dark = "1,1,{needed - 1}.999999{unit},x0\n", labels: List<Text> = ["x0"]
+  for row in dropout.rows {
+    label = "x{row.spectrum % 3}"
+    dark += "{row.volts % 10},{row.order % 4},{needed - 1 - row.shortfall}{unit},{label}\n"
+    labels.push_unique(label)
+  }
+
+  with_tool(() => {
+    plain = run_command(options, input: bright).stdout
+    (first, some(rest)) = plain.cut('\n') else panic("expected a report")
+    stdout = "{first}\nLeft out for saying nothing about Vpi: {labels.join(", ")}.\n{rest}"
+    expect run_command(options, input: "{bright}{dark}") == CommandResult { stdout }
+    expect run_command(options, input: "{bright}{dark}1,0,{needed}{unit},x0\n").stdout
+      .contains(" in 2 spectra,")
+  })
+}
