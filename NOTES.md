@@ -16,11 +16,13 @@
    of them.
 7. I'm never told "Set" in a report that says a range is cut off.
 8. A change of power between labeled spectra never by itself makes a poor fit, or loses the true
-   calibration.
+   calibration. The one limit is that faint spectra that are kept can tip a close contest.
 9. A spectrum that's left out is always named, and changes nothing else in the report.
 10. A file without the `spectrum` column pays nothing for it, in its report or in speed.
 11. Every poor-fit warning names one peak, and no other peak adds more to calibration 1's chi-square.
 12. Naming that peak changes nothing else in the report, and doesn't change the exit code.
+13. Adding labeled spectra whose heights are all below the floor plus three times the noise changes
+    nothing but the line that names what's left out.
 
 ## Other rules
 - Rows with the same label in the `spectrum` column are one spectrum, wherever they are in the file
@@ -28,9 +30,12 @@
   chi-squares add up. Without the column, one total height is fitted to the whole file.
 - A label is refused if it's blank, or has a control character other than tabs around it. Labels are
   trimmed of any Unicode space, and then compared exactly.
-- A labeled spectrum is left out if all its peaks are under the floor, or all are at 0 V, or all have
-  one voltage and one order, ignoring sign. Its rows count toward nothing, not even the default range
-  of Vpi. A file with no spectrum left is refused. Spectra are listed in order of first appearance.
+- A labeled spectrum is left out if all its heights are below the floor plus three times `--noise`,
+  or all its peaks are at 0 V, or all have one voltage and one order, ignoring sign. Its rows count
+  toward nothing, not even the default range of Vpi. A file with no spectrum left is refused. Spectra
+  are listed in order of first appearance.
+- A height also reaches the floor plus three times `--noise` if it reaches that sum to 15 figures, so
+  that rounding can't leave out a spectrum with just that height.
 - The modulator is a pure phase modulator: the depth is proportional to the voltage, and orders n and
   -n are equally tall. Heights are optical powers on a linear scale, not decibels.
 - A division of light is the percentage of all the light in each named peak.

@@ -97,7 +97,9 @@ If the fit is poor, the table of spectra shows which to retake.
       1  1.22 V      0   50.0%     50.0%  49.6% to 50.4%       met
     Set 1.22 V.
 
-A spectrum is left out, and named on the report's second line, if all its peaks are under the floor, or all are at 0 V, or all have one voltage and one order, ignoring sign. So the carrier-null method needs both readings under one label, and the power has to hold between them:
+A spectrum is left out, and named on the report's second line, if it's dark: every height in it is below the floor plus three times `--noise`, which by default is twice the floor. Faint spectra that are kept can still tip a close contest between rivals.
+
+It's also left out if all its peaks are at 0 V, or all have one voltage and one order, ignoring sign. So the carrier-null method needs both readings under one label, and the power has to hold between them:
 
     printf 'volts,order,height,spectrum\n0,0,1000,a\n2.6,0,0,a\n' | tmp/main - --floor 3 --limit 5 --step 0.01 --min-vpi 2 --want 0=0
 
@@ -125,7 +127,7 @@ These hold for any run that prints a report, whatever `jn` returns. They all res
 
 - **Voltages.** Every recommended voltage, to drive or to measure at, is a whole number of the generator's steps from 0 up to the limit.
 - **The noise floor.** Each row of the file becomes a peak, unless its spectrum is left out. A peak below the floor keeps no height. It counts against a calibration only if that calibration predicts it above the floor, and then by the excess. Choosing the best total height is only tested.
-- **Spectra.** A labeled spectrum has just the rows with its label. It's left out exactly when the rule under "If the laser's power drifts" says so, and then it's named in the report and none of its rows are fitted. Each other spectrum's chi-square is that of its own peaks at its own total, and a calibration's is their sum. That spectra are listed once each, in order of first appearance, is only tested. So is that a change of power makes no poor fit and loses no calibration.
+- **Spectra.** A labeled spectrum has just the rows with its label. It's left out exactly when the rule under "If the laser's power drifts" says so, and then it's named in the report and none of its rows are fitted. Each other spectrum's chi-square is that of its own peaks at its own total, and a calibration's is their sum. That spectra are listed once each, in order of first appearance, is only tested. So is working out the floor plus three times the noise, and that a change of power makes no poor fit and loses no calibration.
 - **Rivals.** Of the dips in the chi-square that the search found, each one within 9 of the best is listed as a calibration. Finding the dips and their ranges, and widening that margin for noisy peaks, are only tested.
 - **"Set".** You're told to set a voltage only if the fit wasn't judged poor, every calibration gives that voltage, and no calibration's range stops at an end of the search. Each wanted share's bounds, over each calibration's whole range, also have to be within the tolerance. That those bounds hold the true share is only tested.
 - **Warnings.** If the fit is judged poor, the report has the warning, and its exit code is 1. A division is called out of reach exactly when, by the predicted shares, no calibration's voltage gives it. Judging the fit, predicting the shares, finding the best voltage and exiting with that code are only tested.
@@ -141,7 +143,7 @@ These hold for any run that prints a report, whatever `jn` returns. They all res
 - The drive voltage is compared with trying every step, at tolerances down to 0, and "met" with a scan across the calibration's range.
 - The proposed measurement is compared with trying every step and order, on generators of up to 400 steps. Making it leaves only the true calibration, in a case with three rivals, and it never takes a rival out of the next run's search. Its forecasts come from five strengths in each range, so they're close estimates and not strict bounds.
 - A proposed pair of peaks is compared with trying every step and pair, on generators of up to 255 steps. Measuring it at another power leaves only the true calibration, in a case with three rivals.
-- Exact spectra whose powers differ by up to twelve decades have to keep the true calibration, and not be a poor fit. So do nearly all of 100 noisy sweeps with 5% drift. Spectra that say nothing are mixed into a file, and may only add their line to the report.
+- Exact spectra whose powers differ by up to twelve decades have to keep the true calibration, and not be a poor fit. So do nearly all of 100 noisy sweeps with 5% drift. Spectra that say nothing are mixed into a file, and may only add their line to the report. So are dark ones, at generated floors and noises.
 - The worst peak is compared with working out each row's part of the chi-square, on generated files with bad readings.
 - Simulated noise seldom makes a poor fit at the default `--scatter`, and listing unseen peaks doesn't hide one.
 - The printed report is read back on generated input, for every rival and for voltages that the generator can give, and for no "Set" or "met" from a range that it says is cut off. Its cautions and the refusals of bad input are tested on examples.

@@ -3,6 +3,7 @@ import csv
 import format
 import unicode
 import ./bessel { max_order }
+import ./figures
 
 // These ranges take any unit, and keep the fit's squares and ratios finite.
 pub type Magnitude = F64 where 1e-30 <= it <= 1e30, "has to be from 1e-30 to 1e30"
@@ -23,6 +24,15 @@ const least_scatter = 1e-9
 pub fn Noise.deviation(self, height: F64) -> F64 {
   relative = @scatter * height
   max((@background * @background + relative * relative).sqrt(), least_scatter * height)
+}
+
+// The floor plus three times the noise. A spectrum whose heights are all below this is dark: noise
+// alone could have lifted them over the floor.
+fn Noise.dark_limit(self) -> F64 {
+  sum = @background.mul_add(3.0, @floor)
+
+  // As floats, 0.3 + 3 × 0.1 is over 0.6, and yet a height of 0.6 has to reach it.
+  min(sum, figures.significant(sum, 15).to_float() else panic("a printed number can be read"))
 }
 
 // A peak under the floor keeps no height, so the fit can't come to depend on one.
@@ -64,7 +74,7 @@ pub table Unusable | message: LogLine {
   no_peaks         | "there are no peaks"
   nothing_seen     | "every peak is under the noise floor (heights have to be linear, not in dB)"
   never_driven     | "every peak was measured at 0 V, which says nothing about the modulator"
-  no_spectrum_left | "no spectrum says anything about Vpi: each needs a peak that isn't under the floor, one above 0 V, and two different orders or voltages"
+  no_spectrum_left | "no spectrum says anything about Vpi: each needs a height of at least the floor plus three times --noise, a peak above 0 V, and two different orders or voltages"
 }
 
 pub Unusable is Shown {
@@ -79,8 +89,8 @@ pub fn Measurements.new(take peaks: List<Peak>, noise: Noise) -> Measurements {
   Measurements { peaks, spectra: [whole], is_labeled: false, left_out: [], noise, top_volts }
 }
 
-spec fn is_informative(peaks: [Peak]) -> Bool {
-  (any peak in peaks { peak.reading is :seen(_) })
+spec fn is_informative(peaks: [Peak], dark_limit: F64) -> Bool {
+  (any peak in peaks { peak.reading is :seen(height) and height >= dark_limit })
     and (any peak in peaks { peak.volts != 0.0 })
     and any peak in peaks {
       any other in peaks {
@@ -89,11 +99,11 @@ spec fn is_informative(peaks: [Peak]) -> Bool {
     }
 }
 
-// Whether these peaks, at an unknown power, would fit every Vpi alike.
-fn says_nothing(peaks: [Peak]) -> Bool {
-  claim result != is_informative(peaks)
+// Whether these peaks may be just noise, or at an unknown power would fit every Vpi alike.
+fn says_nothing(peaks: [Peak], dark_limit: F64) -> Bool {
+  claim result != is_informative(peaks, dark_limit)
 
-  peaks.all(peak => peak.reading is :under_floor)
+  not peaks.any(peak => peak.reading is :seen(height) and height >= dark_limit)
     or peaks.all(peak => peak.volts == 0.0)
     or peaks.all(peak => peak.volts == peaks[0].volts and peak.order.abs() == peaks[0].order.abs())
 }
@@ -102,8 +112,8 @@ fn says_nothing(peaks: [Peak]) -> Bool {
 pub data Group { label: Text, peaks: List<Peak> }
 
 // Whether the spectra are the informative groups, in order, each with just its own peaks.
-spec fn are_kept(groups: [Group], spectra: [Spectrum], peaks: [Peak]) -> Bool {
-  kept = groups.filter(group => is_informative(group.peaks))
+spec fn are_kept(groups: [Group], spectra: [Spectrum], peaks: [Peak], dark_limit: F64) -> Bool {
+  kept = groups.filter(group => is_informative(group.peaks, dark_limit))
   spectra.size == kept.size and every i, spectrum in spectra {
     spectrum.label == kept[i].label
       and spectrum.start <= spectrum.end <= peaks.size
@@ -111,28 +121,35 @@ spec fn are_kept(groups: [Group], spectra: [Spectrum], peaks: [Peak]) -> Bool {
   }
 }
 
-spec fn uninformative_labels(groups: [Group]) -> [Text] {
-  groups.filter(group => not is_informative(group.peaks)).map(group => group.label)
+spec fn uninformative_labels(groups: [Group], dark_limit: F64) -> [Text] {
+  groups.filter(group => not is_informative(group.peaks, dark_limit)).map(group => group.label)
 }
 
 pub fn Measurements.labeled(groups: [Group], noise: Noise) -> Measurements {
-  claim succeeds == any group in groups { is_informative(group.peaks) }
+  claim succeeds == any group in groups { is_informative(group.peaks, noise.dark_limit()) }
 
   // Of a spectrum that's left out, only the label remains.
-  claim if succeeds { result.left_out == uninformative_labels(groups) }
-  claim if succeeds { are_kept(groups, result.spectra, result.peaks) }
+  claim if succeeds {
+    result.left_out == uninformative_labels(groups, noise.dark_limit())
+  }
+
+  claim if succeeds {
+    are_kept(groups, result.spectra, result.peaks, noise.dark_limit())
+  }
+
   claim if succeeds {
     any peak in result.peaks { identical(peak.volts, result.top_volts) }
   }
 
   claim if succeeds { result.is_labeled and identical(result.noise, noise) }
 
+  dark_limit = noise.dark_limit()
   var peaks = List<Peak>(), spectra = List<Spectrum>(), left_out = List<Text>()
   for at, group in groups {
-    invariant left_out == uninformative_labels(groups[..at])
-    invariant are_kept(groups[..at], spectra, peaks)
+    invariant left_out == uninformative_labels(groups[..at], dark_limit)
+    invariant are_kept(groups[..at], spectra, peaks, dark_limit)
 
-    if says_nothing(group.peaks) {
+    if says_nothing(group.peaks, dark_limit) {
       left_out.push(group.label)
     } else {
       start = peaks.size
