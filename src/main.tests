@@ -1284,3 +1284,41 @@ test "a spectrum only counts once a height reaches the floor plus three times th
       .contains(" in 2 spectra,")
   })
 }
+
+test "a pair isn't proposed where only the rivals' totals differ" with scenarios {
+  input = """
+    volts,order,height,spectrum
+    0,0,981.6,a
+    2.2,0,41.2,a
+    0.8,0,6.2,b
+    0.8,1,0.4,b
+
+    """
+
+  expected = """
+    Fitted 4 peaks (1 under the floor) in 2 spectra, trying Vpi from 1.200 V to 2200 V.
+
+    2 calibrations fit comparably well:
+      #  Vpi (V)       range (V)   rad/V  lowest total  chi-square
+      1    3.400  3.367 to 3.433  0.9241         8.230        0.00
+      2    2.426  2.401 to 2.450   1.295         11.05        0.00
+
+    Each spectrum, by calibration 1:
+      spectrum  peaks  total height  chi-square
+             a      2         981.6        0.00
+             b      2         8.230        0.00
+
+    To tell them apart, measure orders 0 and 1 at 1.03 V, add them as one new spectrum and run again:
+      #  order 0 / sum             range
+      1         62.89%  37.66% to 100.0%
+      2         50.00%      0% to 100.0%
+    No two peaks were found that are sure to separate any of them. These come closest.
+
+    """
+
+  with_tool(() => {
+    expect calibrate("-", "--min-vpi 1.2", input) == CommandResult { stdout: expected }
+    settled = calibrate("-", "--min-vpi 1.2", "{input}1.03,0,617.9,c\n1.03,1,179.7,c\n").stdout
+    expect rows_under("One calibration", settled).map(row => row[1]) == ["3.400"]
+  })
+}
