@@ -1,4 +1,4 @@
-import ./bench { Bench, Scan, usual_noise }
+import ./bench { Bench, Scan, made_up_trial, usual_noise }
 import ./peaks { Peak }
 
 const searched = Range { low: 0.01, high: 2.6 }
@@ -273,4 +273,24 @@ test "no step and pair of orders do better than the proposed pair" (
       expect plain_merit(forecasts) <= (pairs_apart, least_clearance + 1e-9)
     }
   }
+}
+
+fn with_total(rival: Calibration, total: F64) -> Calibration {
+  Calibration { ..rival, best: made_up_trial(rival.best.strength, total, rival.best.misfit) }
+}
+
+test "only the least of the rivals' totals matters to a pair" (survey: Survey, levels: [u8; 4]) {
+  set_time_limit(120s)
+  bench = Bench { strength: 0.8 + F64(survey.strength) / 150.0, seed: Int(survey.seed) }
+  measured = bench.measure_drifting([two_peaks])
+  found = calibration.find(measured, searched)
+  totals = levels.map(level => 6.0 * F64(10).pow(F64(level) / 64.0))
+  least = totals.min() else panic("expected a total")
+
+  // The last rival is the first again, but for its total.
+  uneven = List.filled_by(4, i => with_total(found.rivals[i % 3 % found.rivals.size], totals[i]))
+  even = uneven.map(rival => with_total(rival, least))
+  proposal = propose(measured, Findings { ..found, rivals: uneven }, usual_generator)
+  expect proposal.forecasts[0] == proposal.forecasts[3]
+  expect proposal == propose(measured, Findings { ..found, rivals: even }, usual_generator)
 }
