@@ -23,6 +23,7 @@
 12. Naming that peak changes nothing else in the report, and doesn't change the exit code.
 13. Adding labeled spectra whose heights are all below the floor plus three times the noise changes
     nothing but the line that names what's left out.
+14. Rivals' forecasts for a pair of peaks never differ just because their totals do.
 
 ## Other rules
 - Rows with the same label in the `spectrum` column are one spectrum, wherever they are in the file
@@ -74,9 +75,9 @@
   Vpi, or with `--min-vpi`, at a depth of 10,000 rad for that Vpi.
 - With the `spectrum` column, it's two of the orders 0, 1 and 2 at one of those voltages. It's at
   0 V only if there's no other to try, since that spectrum would be left out. The forecast is the
-  lower order's percentage of their sum. Both heights are forecast at the calibration's lowest
-  total. An expected height under the floor counts as the floor, and a range that starts under the
-  floor, with its noise, starts at 0. Ties go to the lower voltage, and then the lower orders.
+  lower order's percentage of their sum. Every rival is forecast at one total, the least of their
+  lowest totals. An expected height under the floor counts as the floor, and a range that starts under
+  the floor, with its noise, starts at 0. Ties go to the lower voltage, and then the lower orders.
 - `--limit` and `--step` have at most 9 decimal places, and steps are counted from 0 V. Measured
   voltages may be above the limit or between steps.
 - To keep the arithmetic finite, orders go up to 10,000, depths are searched up to 10,000 rad, and

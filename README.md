@@ -103,7 +103,7 @@ It's also left out if all its peaks are at 0 V, or all have one voltage and one 
 
     printf 'volts,order,height,spectrum\n0,0,1000,a\n2.6,0,0,a\n' | tmp/main - --floor 3 --limit 5 --step 0.01 --min-vpi 2 --want 0=0
 
-To tell rivals apart, the report asks for two peaks as one new spectrum, and forecasts the lower order's height as a percentage of their sum. The forecasts are for the lowest power so far. A spectrum at 0 V would be left out, so it's only asked for if there's no other voltage to try.
+To tell rivals apart, the report asks for two peaks as one new spectrum, and forecasts the lower order's height as a percentage of their sum. Every rival is forecast at one total, the least in the "lowest total" column. A spectrum at 0 V would be left out, so it's only asked for if there's no other voltage to try.
 
 ## If the fit is poor
 
@@ -142,7 +142,7 @@ These hold for any run that prints a report, whatever `jn` returns. They all res
 - The middle of a level stretch is compared with the points where a vanished peak crosses the floor, and a dip with one lowest point has to keep it. That the middle fits as well as the lowest point found, apart from rounding, is checked on every call.
 - The drive voltage is compared with trying every step, at tolerances down to 0, and "met" with a scan across the calibration's range.
 - The proposed measurement is compared with trying every step and order, on generators of up to 400 steps. Making it leaves only the true calibration, in a case with three rivals, and it never takes a rival out of the next run's search. Its forecasts come from five strengths in each range, so they're close estimates and not strict bounds.
-- A proposed pair of peaks is compared with trying every step and pair, on generators of up to 255 steps. Measuring it at another power leaves only the true calibration, in a case with three rivals.
+- A proposed pair of peaks is compared with trying every step and pair, on generators of up to 255 steps. Measuring it at another power leaves only the true calibration, in a case with three rivals. Of the rivals' totals, only the least may change it.
 - Exact spectra whose powers differ by up to twelve decades have to keep the true calibration, and not be a poor fit. So do nearly all of 100 noisy sweeps with 5% drift. Spectra that say nothing are mixed into a file, and may only add their line to the report. So are dark ones, at generated floors and noises.
 - The worst peak is compared with working out each row's part of the chi-square, on generated files with bad readings.
 - Simulated noise seldom makes a poor fit at the default `--scatter`, and listing unseen peaks doesn't hide one.

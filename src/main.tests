@@ -657,10 +657,10 @@ test "rivals from one labeled spectrum are told apart by two peaks" with scenari
              a      2         991.4        0.00
 
     To tell them apart, measure orders 0 and 1 at 1.84 V, add them as one new spectrum and run again:
-      #  order 0 / sum              range
-      1         31.98%   29.06% to 35.02%
-      2         1.487%  0.7660% to 2.313%
-      3         79.85%   77.22% to 82.30%
+      #  order 0 / sum             range
+      1         31.98%  29.06% to 35.02%
+      2         1.487%      0% to 2.604%
+      3         79.85%  76.73% to 82.81%
     No two of these ranges overlap.
 
     For the wanted division of light:
@@ -859,10 +859,10 @@ test "two peaks that separate nothing still aren't proposed at 0 V" with scenari
       spectrum  peaks  total height  chi-square
              a      2         827.1        0.00
 
-    To tell them apart, measure orders 0 and 1 at 0.01 V, add them as one new spectrum and run again:
+    To tell them apart, measure orders 0 and 1 at 0.05 V, add them as one new spectrum and run again:
       #  order 0 / sum               range
-      1        99.639%  99.374% to 100.00%
-      2        99.837%  99.718% to 100.00%
+      1        99.638%  99.373% to 100.00%
+      2        99.638%  99.372% to 100.00%
     No two peaks were found that are sure to separate any of them. These come closest.
 
     """

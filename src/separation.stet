@@ -27,23 +27,25 @@ pub data Proposal {
   pairs_apart: Int,            // How many pairs of forecasts don't overlap.
 }
 
-// Five strengths across a calibration's range, and the totals that fit at each. If the power
-// drifts, a new spectrum's total isn't known, so it's taken to be the lowest so far.
+// Five strengths across a calibration's range, and the totals that fit at each.
 data Outline { best_total: F64, strengths: [F64; 5], totals: List<Range> }
 
-fn outline(measured: Measurements, rival: Calibration, threshold: F64) -> Outline {
-  (low, best, high) = (rival.strengths.low, rival.best.strength, rival.strengths.high)
-  strengths = [low, (low + best) / 2.0, best, (best + high) / 2.0, high]
-  best_total = rival.best.lowest_total()
-  totals = strengths.map(strength => {
+// If the power drifts, a new spectrum's total isn't known, and won't depend on which rival is
+// right. So all of them get the lowest that any has had so far.
+fn outline_all(measured: Measurements, findings: Findings) -> List<Outline> {
+  least_total =
+    findings.rivals.map(rival => rival.best.lowest_total()).min() else panic("there's a rival")
+  findings.rivals.map(rival => {
+    (low, best, high) = (rival.strengths.low, rival.best.strength, rival.strengths.high)
+    strengths = [low, (low + best) / 2.0, best, (best + high) / 2.0, high]
     if measured.is_labeled {
-      Range.at(best_total)
+      Outline { best_total: least_total, strengths, totals: List.filled(5, Range.at(least_total)) }
     } else {
-      search.totals_within(measured, strength, threshold)
+      totals =
+        strengths.map(strength => search.totals_within(measured, strength, findings.threshold))
+      Outline { best_total: rival.best.lowest_total(), strengths, totals }
     }
   })
-
-  Outline { best_total, strengths, totals }
 }
 
 // `amplitudes` are the new peak's, at each of the outline's strengths.
@@ -190,7 +192,7 @@ pub fn propose(measured: Measurements, findings: Findings, generator: Generator)
   // No choice that was tried parts more pairs.
   claim every merit(_) returned scored { scored.pairs_apart <= result.pairs_apart }
 
-  outlines = findings.rivals.map(rival => outline(measured, rival, findings.threshold))
+  outlines = outline_all(measured, findings)
   choices = choices_to_try(measured)
   last_step = generator.last_step()
   var best = Proposal { volts: 0, order: 0, forecasts: [], pairs_apart: 0 }

@@ -108,7 +108,7 @@ test "no step and order do better than the proposal" (survey: Survey, step: u8, 
   size = Volts.units((Int(step) + 10) * 1_000_000)
   proposal = propose(measured, findings, Generator { step: size, limit: size * last_step + 0.001 })
 
-  outlines = findings.rivals.map(rival => outline(measured, rival, findings.threshold))
+  outlines = outline_all(measured, findings)
   expect proposal.forecasts
     == forecast_all(outlines, F64(proposal.volts), proposal.order, measured.noise)
   proposed = plain_merit(proposal.forecasts)
@@ -234,8 +234,7 @@ fn plain_heights(rival: Calibration, total: F64, volts: F64, order: Order) -> [F
   [if least < 3.0 { 0.0 } else { least }, max(total * amplitudes[2].powi(2), 3.0), most]
 }
 
-fn plain_pair(rival: Calibration, volts: F64, orders: (Order, Order)) -> Forecast {
-  total = rival.best.fits.map(fit => fit.total).min() else panic("expected a spectrum")
+fn plain_pair(rival: Calibration, total: F64, volts: F64, orders: (Order, Order)) -> Forecast {
   (a, b) =
     (plain_heights(rival, total, volts, orders.0), plain_heights(rival, total, volts, orders.1))
   Forecast {
@@ -256,8 +255,10 @@ test "no step and pair of orders do better than the proposed pair" (
   step = Volts(0.02)
   proposal = propose(measured, findings, Generator { step, limit: step * Int(steps) + 0.001 })
   second = proposal.paired_with else panic("expected a pair")
+  total = findings.rivals.flat_map(rival => rival.best.fits.map(fit => fit.total)).min()
+    else panic("expected a spectrum")
   for i, forecast in proposal.forecasts {
-    plain = plain_pair(findings.rivals[i], F64(proposal.volts), (proposal.order, second))
+    plain = plain_pair(findings.rivals[i], total, F64(proposal.volts), (proposal.order, second))
     expect forecast.expected.is_near(plain.expected, 1e-9)
     expect forecast.heights.low.is_near(plain.heights.low, 1e-9)
     expect forecast.heights.high.is_near(plain.heights.high, 1e-9)
@@ -269,7 +270,8 @@ test "no step and pair of orders do better than the proposed pair" (
   expect (proposal.volts == 0) == (steps == 0)
   for setting in min(1, Int(steps))..=Int(steps) {
     for orders in pairs {
-      forecasts = findings.rivals.map(rival => plain_pair(rival, F64(step * setting), orders))
+      forecasts =
+        findings.rivals.map(rival => plain_pair(rival, total, F64(step * setting), orders))
       expect plain_merit(forecasts) <= (pairs_apart, least_clearance + 1e-9)
     }
   }
