@@ -1322,3 +1322,12 @@ test "a pair isn't proposed where only the rivals' totals differ" with scenarios
     expect rows_under("One calibration", settled).map(row => row[1]) == ["3.400"]
   })
 }
+
+test "a column headed Spectrum is refused, and not fitted at one power" with scenarios {
+  input = "volts,order,height,Spectrum\n1.5,-1,290.9,a\n1.5,1,290.9,a\n2,-1,287.8,b\n2,1,287.8,b\n"
+  with_tool(() => {
+    expect calibrate("-", "--min-vpi 2 --want 0=0", input) == refused(
+      "write the labels' heading as `spectrum`, with no capitals and no spaces around it"
+    )
+  })
+}
