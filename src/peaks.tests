@@ -106,6 +106,36 @@ test "the column is found as the others are" {
     == is_labeled
 }
 
+// Every character that Unicode calls white space.
+const spaces = " \t\n\u{b}\u{c}\r\u{85}\u{a0}\u{1680}\u{2000}\u{2001}\u{2002}\u{2003}\u{2004}\u{2005}\u{2006}\u{2007}\u{2008}\u{2009}\u{200a}\u{2028}\u{2029}\u{202f}\u{205f}\u{3000}"
+
+fn padding(picks: [u8]) -> Text {
+  picks.map(pick => "{spaces.char_list()[pick % spaces.char_count()]}").join("")
+}
+
+test "labels are never ignored for capitals or spaces in their heading" (
+  before: List<u8>,
+  capitals: u8?,
+  after: List<u8>,
+) {
+  word = List
+    .filled_by(8, i => {
+      "{(if ((capitals else 0) >> i) % 2 == 1 { "SPECTRUM" } else { "spectrum" })[i..i + 1]}"
+    })
+    .join("")
+  heading = "\"{padding(before)}{word}{padding(after)}\""
+  alone = "volts,order,height,{heading}\n1,0,50,a\n1,1,5,a\n"
+  if word == "spectrum" and padding(before + after).bytes.all(byte => byte is ' ' | '\t') {
+    expect parse(alone, noise).is_labeled
+    return
+  }
+
+  expect parse(alone, noise) fails _
+  for both in ["spectrum,{heading}", "{heading},spectrum"] {
+    expect parse("{both},volts,order,height\na,a,1,0,50\na,a,1,1,5\n", noise) fails _
+  }
+}
+
 test "a label that's blank or has a control character is refused with its line" {
   label = each("", " \t", `""`, "\u{a0}", "a\tb", "\"a\n\"", "\u{1b}[2J", "a\u{7f}", "a\u{85}")
   expect parse_labeled("1,0,50,a\n1,1,5,a\n0,0,0,{label}\n") fails csv.RecordError {
