@@ -24,6 +24,7 @@
 13. Adding labeled spectra whose heights are all below the floor plus three times the noise changes
     nothing but the line that names what's left out.
 14. Rivals' forecasts for a pair of peaks never differ just because their totals do.
+15. My labels are never ignored just for capitals or spaces around their heading.
 
 ## Other rules
 - Rows with the same label in the `spectrum` column are one spectrum, wherever they are in the file
@@ -31,6 +32,8 @@
   chi-squares add up. Without the column, one total height is fitted to the whole file.
 - A label is refused if it's blank, or has a control character other than tabs around it. Labels are
   trimmed of any Unicode space, and then compared exactly.
+- A Unicode space, around a label or its heading, is what Unicode calls white space. A zero-width
+  space isn't one.
 - A labeled spectrum is left out if all its heights are below the floor plus three times `--noise`,
   or all its peaks are at 0 V, or all have one voltage and one order, ignoring sign. Its rows count
   toward nothing, not even the default range of Vpi. A file with no spectrum left is refused. Spectra

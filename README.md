@@ -77,6 +77,8 @@ Add a `spectrum` column, and give the same label to rows that were measured at t
     3,1,203.4,c
     3,3,82.6,c
 
+A heading that differs from `spectrum` only in capitals, or in Unicode spaces around it such as a no-break space, is refused, even beside the right one. Plain spaces and tabs around it are fine, and other columns are ignored.
+
 If the fit is poor, the table of spectra shows which to retake.
 
     $ tmp/main examples/drifting.csv --floor 3 --limit 5 --step 0.01 --want 0=50

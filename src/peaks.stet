@@ -75,6 +75,7 @@ pub table Unusable | message: LogLine {
   nothing_seen     | "every peak is under the noise floor (heights have to be linear, not in dB)"
   never_driven     | "every peak was measured at 0 V, which says nothing about the modulator"
   no_spectrum_left | "no spectrum says anything about Vpi: each needs a height of at least the floor plus three times --noise, a peak above 0 V, and two different orders or voltages"
+  inexact_heading  | "write the labels' heading as `spectrum`, with no capitals and no spaces around it"
 }
 
 pub Unusable is Shown {
@@ -216,7 +217,14 @@ fn group_rows(rows: [LabeledRow], noise: Noise) -> List<Group> {
 
 // An optional field wouldn't tell a missing column from a blank label.
 fn has_spectrum_column(text: Str) -> Bool {
-  csv.named_reader(text, ',').names.any(name => name.trim_chars(ascii_set(" \t")) == "spectrum")
+  headings = csv.named_reader(text, ',').names.map(name => "{name.trim_chars(ascii_set(" \t"))}")
+
+  // If such a column were ignored like any other, its spectra would be fitted at one power.
+  if headings.any(name => name != "spectrum" and unicode.trim(name).lower_ascii() == "spectrum") {
+    fail Unusable.inexact_heading
+  }
+
+  headings.has("spectrum")
 }
 
 pub fn parse(text: Str, noise: Noise) -> Measurements {

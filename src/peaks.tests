@@ -99,7 +99,7 @@ test "the column is found as the others are" {
     (" spectrum\t", true),
     ("\u{feff}spectrum", true),
     ("\n\"spectrum\"", true),
-    ("Spectrum", false),
+    ("Spectrum 2", false),
     ("spectrum 2", false),
   )
   expect parse("{heading},volts,order,height\r\na,1,0,50\r\na,1,1,5\r\n", noise).is_labeled
@@ -130,9 +130,12 @@ test "labels are never ignored for capitals or spaces in their heading" (
     return
   }
 
-  expect parse(alone, noise) fails _
+  expect parse(alone, noise) fails Unusable.inexact_heading
   for both in ["spectrum,{heading}", "{heading},spectrum"] {
-    expect parse("{both},volts,order,height\na,a,1,0,50\na,a,1,1,5\n", noise) fails _
+    expect parse(
+      "{both},volts,order,height\na,a,1,0,50\na,a,1,1,5\n",
+      noise,
+    ) fails Unusable.inexact_heading
   }
 }
 
