@@ -1331,3 +1331,30 @@ test "a column headed Spectrum is refused, and not fitted at one power" with sce
     )
   })
 }
+
+test "a fine tolerance gets the figures that show why a share is missed" with scenarios {
+  expected = """
+    Fitted 12 peaks (1 under the floor) in 3 spectra, trying Vpi from 0.3000 V to 3000 V.
+
+    One calibration survives:
+      #  Vpi (V)       range (V)   rad/V  lowest total  chi-square
+      1    3.401  3.384 to 3.419  0.9236         819.6        2.99
+
+    Each spectrum, by calibration 1:
+      spectrum  peaks  total height  chi-square
+             a      4          1000        0.33
+             b      4         819.6        2.36
+             c      4          1163        0.29
+
+    For the wanted division of light:
+      #   drive  order    wanted  expected                 range  division
+      1  0.01 V      0  99.9900%  99.9957%  99.9957% to 99.9958%    missed
+    By the fitted Vpi, no setting comes within --tolerance of that. The closest is shown.
+
+    """
+
+  with_tool(() => {
+    expect calibrate("-", "--want 0=99.99 --tolerance 0.001", drifting)
+      == CommandResult { stdout: expected }
+  })
+}
