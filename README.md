@@ -51,6 +51,8 @@ A wanted share is for one peak, so this makes the carrier and each first sideban
 
     tmp/main examples/sweep.csv --floor 3 --limit 5 --step 0.01 --want 0=30 --want 1=30
 
+A share may be off by one percentage point, which `--tolerance` changes. Under 0.1, the division's percentages have six figures in place of three.
+
 Heights are taken to be uncertain by a third of the floor and by 2%, which `--noise` and `--scatter` change. `--scatter` is a percentage of the measured height, so above about 10%, good data is sometimes called a poor fit.
 
 The fit isn't corrected for faint peaks that noise lifts over the floor. Hundreds of sidebands that are all near the floor pull Vpi low by more than its range, so drive harder.

@@ -100,14 +100,14 @@ fn run(options: Options) -> u8 {
   // What's printed is the report of that analysis, and the exit code says if its fit was poor.
   claim if succeeds {
     any analysis.analyze(analyzed, _) returned analysis {
-      io.printed() == report.text(analyzed, analysis).bytes
+      io.printed() == report.text(analyzed, analysis, options.tolerance).bytes
         and result == if analysis.is_poor_fit() { 1 } else { 0 }
     }
   }
 
   measured = read_peaks(options)
   found = analysis.analyze(measured, request(options)) catch e { fail refusal(e.message) }
-  io.write_stdout(report.text(measured, found)) catch e {
+  io.write_stdout(report.text(measured, found, options.tolerance)) catch e {
     fail Failure { exit_code: lost_output, message: "the report is incomplete: {e}" }
   }
 

@@ -199,16 +199,20 @@ fn next_measurement(proposal: Proposal, floor: F64) -> Text {
   "To tell them apart, measure {what}{separation_verdict(proposal)}\n"
 }
 
-fn percent(share: F64) -> Text { "{significant(share * 100.0, 3)}%" }
+// Three figures could make a share that misses a fine tolerance look just like the wanted one.
+fn percent(share: F64, tolerance_points: F64) -> Text {
+  digits = if tolerance_points < 0.1 { 6 } else { 3 }
+  "{significant(share * 100.0, digits)}%"
+}
 
-fn drive_rows(index: Int, advice: Recommendation) -> List<List<Text>> {
+fn drive_rows(index: Int, advice: Recommendation, tolerance_points: F64) -> List<List<Text>> {
   advice.outcomes.map(outcome => [
     "{index + 1}",
     exact(advice.volts),
     "{outcome.target.order}",
-    percent(outcome.target.share),
-    percent(outcome.share),
-    "{percent(outcome.span.low)} to {percent(outcome.span.high)}",
+    percent(outcome.target.share, tolerance_points),
+    percent(outcome.share, tolerance_points),
+    "{percent(outcome.span.low, tolerance_points)} to {percent(outcome.span.high, tolerance_points)}",
     if not advice.is_reached { "missed" } else if advice.is_certain { "met" } else { "uncertain" },
   ])
 }
@@ -225,16 +229,16 @@ fn drive_verdict(verdict: Verdict) -> Text {
   }
 }
 
-fn drive_settings(drives: [Recommendation], verdict: Verdict) -> Text {
+fn drive_settings(drives: [Recommendation], verdict: Verdict, tolerance_points: F64) -> Text {
   claim result.contains(drive_verdict(verdict))
 
   var rows = List<List<Text>>()
-  for index, advice in drives { rows.append(drive_rows(index, advice)) }
+  for index, advice in drives { rows.append(drive_rows(index, advice, tolerance_points)) }
   settings = columns(["#", "drive", "order", "wanted", "expected", "range", "division"], rows)
   "For the wanted division of light:\n{settings}{drive_verdict(verdict)}\n"
 }
 
-pub fn text(measured: Measurements, analysis: Analysis) -> Text {
+pub fn text(measured: Measurements, analysis: Analysis, tolerance_points: F64) -> Text {
   claim result.contains(calibrations(analysis, measured.is_labeled))
   claim if measured.left_out.size > 0 { result.contains(left_out_line(measured.left_out)) }
   claim if measured.is_labeled {
@@ -252,7 +256,7 @@ pub fn text(measured: Measurements, analysis: Analysis) -> Text {
   }
 
   claim if analysis.verdict is some(verdict) {
-    result.ends_with(drive_settings(analysis.drives, verdict))
+    result.ends_with(drive_settings(analysis.drives, verdict, tolerance_points))
   }
 
   var sections: List<Text> = [summary(measured, analysis)]
@@ -263,6 +267,9 @@ pub fn text(measured: Measurements, analysis: Analysis) -> Text {
   }
 
   if analysis.proposal is some(next) { sections.push(next_measurement(next, measured.noise.floor)) }
-  if analysis.verdict is some(verdict) { sections.push(drive_settings(analysis.drives, verdict)) }
+  if analysis.verdict is some(verdict) {
+    sections.push(drive_settings(analysis.drives, verdict, tolerance_points))
+  }
+
   sections.join("\n")
 }
