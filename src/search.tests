@@ -105,3 +105,14 @@ test "an unseen peak is only unsteady if its own spectrum's total could lift it"
   moved = List.filled_by(7, i => if i == 2 { 0.1 } else { 0.05 })
   expect are_steady(measured, List.filled(7, 0.05), moved, tried, tried) == is_steady
 }
+
+// A sweep of 40 voltages, over whose top quarter or so the order comes out of the noise.
+test "a sweep of any one order is searched in under 3,000 trials" (drawn: u8, seed: u8) {
+  set_time_limit(120s)
+  order = 265 - Int(drawn)
+  bench = Bench { strength: 0.27 * F64(order), total: 10_000.0, seed: Int(seed) }
+  measured = bench.measure(List.filled_by(40, i => F64(i + 1) / 8.0), [order])
+  trials = profile(measured, Range { low: 0.001, high: 1.2 * bench.strength })
+  expect Bessel.jn.calls.size < 3000
+  expect lowest(trials).misfit < trial(measured, bench.strength).misfit + 0.1
+}
