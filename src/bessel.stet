@@ -46,6 +46,14 @@ pub fn share_between(first: F64, second: F64, width: F64) -> Range {
   Range { low: least, high: min(max(low * low, high * high), 1.0) }
 }
 
+// Closer bounds, for a known order. A high order is far fainter than that bow at shallow depths,
+// but a fit can make up for any faintness with its total.
+pub fn order_share_between(order: Order, depths: Range, first: F64, second: F64) -> Range {
+  // J_n only rises until the depth has passed n, so it stays between its two ends.
+  width = if depths.high <= F64(order) { 0.0 } else { depths.high - depths.low }
+  share_between(first, second, width)
+}
+
 // Bounds an order's share over a range of depths. The bounds are close for up to 30 radians or so,
 // and looser beyond that.
 pub fn share_over(order: Order, depths: Range) -> Range {

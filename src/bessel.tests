@@ -41,3 +41,15 @@ test "a range of depths that holds a null and a crest has both in its bounds" {
   bounds = share_over(1, Range { low: 1.0, high: 4.5 })
   expect bounds.low == 0.0 and 0.33856 < bounds.high < 0.3387
 }
+
+test "a known order's share stays within its bounds, up to its first crest and past it" {
+  order: Order = each(0, 1, 2, 3, 5, 10, 100, 1000, 6000)
+  width = each(0.01, 0.3, 2.0, 7.0, 40.0)
+  for start in 0..60 {
+    depths = List.filled_by(21, i => F64(order + 2) * F64(start) / 40.0 + width * F64(i) / 20.0)
+    ends = Bessel.jn([order, order], [depths[0], depths[20]])
+    bounds =
+      order_share_between(order, Range { low: depths[0], high: depths[20] }, ends[0], ends[1])
+    expect shares(order, depths).all(share => bounds.low <= share <= bounds.high)
+  }
+}

@@ -502,3 +502,39 @@ test "a faint peak is judged to be lifted by its own spectrum's total" {
   measured = Measurements.labeled(groups, usual_noise)
   expect is_poor_fit(measured, Trial { ..search.trial(measured, 0.9), misfit: 22.0 }) == is_poor
 }
+
+// The depth at which a high order's share first reaches this one.
+fn depth_for(order: Order, share: F64) -> F64 {
+  var low = 0.0, high = F64(order)
+  for _ in 0..60 {
+    depth = (low + high) / 2.0
+    if bessel.shares(order, [depth])[0] < share { low = depth } else { high = depth }
+  }
+
+  high
+}
+
+// Two peaks that have the same share at 1 rad/V, and are equally tall.
+fn finds_faint_fit(orders: [Order; 2], share: F64) -> Bool {
+  readings = orders.map(order => {
+    peaks.Peak { volts: depth_for(order, share), order, reading: :seen(100.0) }
+  })
+
+  covers(find(Measurements(readings, usual_noise), Range { low: 0.01, high: 1.3 }).rivals, 1.0)
+}
+
+test "an exact fit is found however little of the light its peaks have" (
+  lower: u8,
+  higher: u8,
+  faintness: u8,
+) {
+  set_time_limit(120s)
+  expect finds_faint_fit(
+    [20 + Int(lower), 300 + Int(higher)],
+    F64(10).pow(-3.0 - F64(faintness) * 0.38),
+  )
+}
+
+test "it's found too if no total is chosen for the fainter shares beside it" {
+  expect finds_faint_fit([each(20, 50), each(300, 500)], each(1.01e-100, 1.5e-100))
+}

@@ -8,6 +8,10 @@ import ./peaks { Measurements, Noise, Peak, Reading }
 // No total height is chosen to suit a share smaller than this, since it could overflow.
 const faintest_share = 1e-100
 
+// A bound has to allow for every such total, so it follows shares down to where the highest of them
+// would leave a peak far under any floor.
+const faintest_in_bound = 1e-180
+
 // `total` is the height that all of the light would have in one peak.
 pub data Fit { total: F64, misfit: F64 }
 
@@ -152,8 +156,10 @@ fn corners(peaks: [Peak], noise: Noise, shares: [Range]) -> List<F64> {
   totals.push(0.0)
   for i, peak in peaks {
     height = tallest_allowed(peak.reading, noise)
-    if shares[i].low >= faintest_share { totals.push(height / shares[i].low) }
-    if shares[i].high >= faintest_share { totals.push(height / shares[i].high) }
+    Range { low, high } = shares[i]
+    faintest = if low == high { faintest_share } else { faintest_in_bound }
+    if low >= faintest { totals.push(height / low) }
+    if high >= faintest { totals.push(height / high) }
   }
 
   totals.sort_by(total => total)

@@ -48,3 +48,9 @@ test "one peak pins the total to three standard deviations" {
   expect totals.low.is_near(88.0, 1e-9) and totals.high.is_near(112.0, 1e-9)
   expect totals_within(measure([50.0]), noise, [Range.at(0.0)], 1e6) == Range.at(0.0)
 }
+
+test "a range of shares is a bound, even beside shares too faint to choose a total" {
+  shares: List<Range> = [Range { low: 1e-101, high: 1e-99 }, Range { low: 4e-101, high: 6e-101 }]
+  expect fit([200.0, 100.0], [1e-100, 5e-101]).misfit < 1e-9
+  expect best(measure([200.0, 100.0]), noise, shares).misfit < 1e-9
+}

@@ -207,9 +207,15 @@ fn sweep(measured: Measurements, searched: Range, stretch: Stretch) -> Sweep {
     current = amplitudes(measured, strength)
     right = trial_of(measured, strength, current)
     if trials.last() is some(left) {
+      cell = Range { low: left.strength, high: strength }
       shares = List.filled_by(current.size, i => {
-        depth_apart = (strength - left.strength) * measured.peaks[i].volts
-        bessel.share_between(previous[i], current[i], depth_apart)
+        peak = measured.peaks[i]
+        bessel.order_share_between(
+          peak.order.abs(),
+          cell.times(peak.volts),
+          previous[i],
+          current[i],
+        )
       })
 
       // Counting the edges means that rounding can't drop the cell beside the best trial.
