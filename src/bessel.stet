@@ -35,23 +35,33 @@ pub fn shares(order: Order, depths: [F64]) -> List<F64> {
   Bessel.jn(List.filled(depths.size, order), depths).map(amplitude => amplitude * amplitude)
 }
 
-// Bounds an order's share at every depth between two that are `width` radians apart, given its
-// amplitudes at those two.
-pub fn share_between(first: F64, second: F64, width: F64) -> Range {
-  // |J_n''| is at most 1/2, so J_n stays this close to the straight line between its two ends.
-  bow = width * width / 16.0
+// Bounds a share whose amplitude stays within `bow` of the straight line between its two ends.
+fn share_near_line(first: F64, second: F64, bow: F64) -> Range {
   low = min(first, second) - bow
   high = max(first, second) + bow
   least = if low <= 0.0 <= high { 0.0 } else { min(low * low, high * high) }
   Range { low: least, high: min(max(low * low, high * high), 1.0) }
 }
 
+// Bounds an order's share at every depth between two that are `width` radians apart, given its
+// amplitudes at those two.
+pub fn share_between(first: F64, second: F64, width: F64) -> Range {
+  // The bow is at most width² / 8 times |J_n''|, which is at most 1/2.
+  share_near_line(first, second, width * width / 16.0)
+}
+
 // Closer bounds, for a known order. A high order is far fainter than that bow at shallow depths,
 // but a fit can make up for any faintness with its total.
 pub fn order_share_between(order: Order, depths: Range, first: F64, second: F64) -> Range {
   // J_n only rises until the depth has passed n, so it stays between its two ends.
-  width = if depths.high <= F64(order) { 0.0 } else { depths.high - depths.low }
-  share_between(first, second, width)
+  if depths.high <= F64(order) { return share_near_line(first, second, 0.0) }
+  width = depths.high - depths.low
+  if order <= 10 { return share_between(first, second, width) }
+
+  // J_n'' is (J_(n-2) - 2 J_n + J_(n+2)) / 4, and by Landau's bound |J_n| is under 0.675 / ∛n. For
+  // a low order, that gains too little to pay for the root.
+  curvature = 0.675 / F64(order - 2).cbrt()
+  share_near_line(first, second, curvature * width * width / 8.0)
 }
 
 // Bounds an order's share over a range of depths. The bounds are close for up to 30 radians or so,

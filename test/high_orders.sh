@@ -1,5 +1,5 @@
 #!/bin/sh
-# Gives the built program sweeps of one high order. Each should take a second or two.
+# Gives the built program sweeps of one high order. None should take over a few seconds.
 set -eu
 
 # Calibrates 500 readings of the order $1, for a Vpi of 12 V over that order, with --min-vpi $2.
@@ -31,3 +31,8 @@ One calibration survives:
   #   Vpi (V)             range (V)    rad/V  total height  chi-square
   1  0.120000  0.119989 to 0.120011  26.1799         10000        0.05
 END
+
+# This search goes to a depth of 5,000 radians.
+calibrate 300 0.003
+grep -q 'One calibration survives' report
+grep -q '^  1  0\.0400000 ' report
