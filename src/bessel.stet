@@ -12,6 +12,7 @@ pub type Order = Int where 0 <= it <= max_order
 
 pub port Bessel {
   // Returns jn(orders[i], depths[i]) for each i. It takes lists since a call costs more than a jn.
+  // An amplitude whose square rounds to 0 may be given as 0, since jn is slowest for those.
   jn(orders: [Order], depths: [F64]) readonly -> List<F64>
     require orders.size == depths.size
     guarded claim result.size == depths.size

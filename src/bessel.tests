@@ -53,3 +53,15 @@ test "a known order's share stays within its bounds, up to its first crest and p
     expect shares(order, depths).all(share => bounds.low <= share <= bounds.high)
   }
 }
+
+test "no amplitude is given as 0 if it would have a share" (drawn: Order) {
+  order = max(drawn, 1)
+  var dark = 0.0, lit = F64(order)
+  for _ in 0..1100 {
+    depth = (dark + lit) / 2.0
+    if Bessel.jn([order], [depth])[0] == 0.0 { dark = depth } else { lit = depth }
+  }
+
+  // J_n only rises here, so even the first amplitude that isn't 0 is above all of those.
+  expect shares(order, [lit]) == [0.0]
+}

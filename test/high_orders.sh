@@ -36,3 +36,7 @@ END
 calibrate 300 0.003
 grep -q 'One calibration survives' report
 grep -q '^  1  0\.0400000 ' report
+
+calibrate 2000 0.005
+grep -q 'One calibration survives' report
+grep -q '^  1  0\.00600000 ' report
