@@ -1,9 +1,10 @@
 # Notes
 
 ## Open questions about the spec
-1. Should the worst peak's line give my number for a peak that's under the floor? The ticket asks for
-   the height from my file, but rule 3 says that number changes nothing. For now rule 3 wins, and the
-   line says "measured under the floor". Its order, voltage and label still lead to the row.
+1. Should a pair of peaks be proposed if it would be dark at the total that it's forecast at? With the
+   rows `0,0,981.6,a`, `2.2,0,41.2,a`, `0.8,0,6.2,b` and `0.8,1,0.4,b`, a floor of 3 and `--min-vpi 1.2`,
+   the pair at 1.03 V settles it at a's power. At b's power it's left out, and so is asked for again.
+   For now it's proposed, and README.md says to raise the power.
 
 ## Rules that must always hold
 1. I'm never told to set a voltage above my equipment's limit.

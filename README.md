@@ -51,13 +51,17 @@ A wanted share is for one peak, so this makes the carrier and each first sideban
 
     tmp/main examples/sweep.csv --floor 3 --limit 5 --step 0.01 --want 0=30 --want 1=30
 
-A share may be off by one percentage point, which `--tolerance` changes. Under 0.1, the division's percentages have six figures in place of three.
+A share may be off by one percentage point, which `--tolerance` changes. Under 0.1, the division's percentages have six figures in place of three. Since the tolerance is in points, a wanted share within it of 0 can be "met" by no light, even at 0 V.
+
+Light that passes unmodulated isn't modeled, so measure near the voltage that you'll set.
 
 Heights are taken to be uncertain by a third of the floor and by 2%, which `--noise` and `--scatter` change. `--scatter` is a percentage of the measured height, so above about 10%, good data is sometimes called a poor fit.
 
-The fit isn't corrected for faint peaks that noise lifts over the floor. Hundreds of sidebands that are all near the floor pull Vpi low by more than its range, so drive harder.
+The fit isn't corrected for faint peaks that noise lifts over the floor. Tens of sidebands that are all near the floor already pull Vpi low by more than its range, so drive harder.
 
-Only the range of Vpi on the report's first line is searched, which `--min-vpi` and `--max-vpi` change. If that cuts off a calibration's range, its division is at best "uncertain", and the report doesn't say "Set". `--help` lists the options, and NOTES.md has the assumptions.
+Only the range of Vpi on the report's first line is searched, which `--min-vpi` and `--max-vpi` change. If that cuts off a calibration's range, its division is at best "uncertain", and the report doesn't say "Set". A Vpi outside the search, or a bad reading among very few peaks, can give wrong calibrations with no warning.
+
+`--help` lists the options, and NOTES.md has the assumptions.
 
 It exits with 1 if no calibration fits within the noise, 2 for bad input and 3 if the report couldn't be written.
 
@@ -107,7 +111,7 @@ It's also left out if all its peaks are at 0 V, or all have one voltage and one 
 
     printf 'volts,order,height,spectrum\n0,0,1000,a\n2.6,0,0,a\n' | tmp/main - --floor 3 --limit 5 --step 0.01 --min-vpi 2 --want 0=0
 
-To tell rivals apart, the report asks for two peaks as one new spectrum, and forecasts the lower order's height as a percentage of their sum. Every rival is forecast at one total, the least in the "lowest total" column. A spectrum at 0 V would be left out, so it's only asked for if there's no other voltage to try.
+To tell rivals apart, the report asks for two peaks as one new spectrum, and forecasts the lower order's height as a percentage of their sum. Every rival is forecast at one total, the least in the "lowest total" column. A spectrum at 0 V would be left out, so it's only asked for if there's no other voltage to try. If the new spectrum is left out for being dark, raise the power and measure it again.
 
 ## If the fit is poor
 
@@ -121,7 +125,7 @@ The warning names the peak that adds most to calibration 1's chi-square. Here 28
     Worst peak by calibration 1: order 1 at 2.000 V in spectrum b, measured 400.0, expected 303.0.
     ...
 
-This is only a pointer: a reading that's far too low can drag the fit, so that a good peak is named. With 28.39 in place of 400, it names order -1.
+This is only a pointer: a reading that's far too low, or a mistyped voltage, can drag the fit, so that a good peak is named. With 28.39 in place of 400, it names order -1.
 
 If the peak is under the floor, the line says "measured under the floor", since the number that you wrote for it changes nothing.
 
@@ -141,8 +145,8 @@ These hold for any run that prints a report, whatever `jn` returns. They all res
 
 ## What's tested or checked
 
-- `jn` is compared with Bessel's integral. It runs in a sandbox, and each answer is checked at run time to be from -1 to 1.
-- The calibrations are compared with a plain scan on noisy simulated peaks, with and without drift. An exact fit has to be found beside a peak's null, with voltages as little as 0.01% apart.
+- `jn` is compared with Bessel's integral. It runs in a sandbox, and each answer is checked at run time to be from -1 to 1. It's skipped where a high order's share would round to 0, which is tested at generated orders.
+- The calibrations are compared with a plain scan on noisy simulated peaks, with and without drift. An exact fit has to be found beside a peak's null, with voltages as little as 0.01% apart, and between high orders that have as little as 1e-100 of the light.
 - The middle of a level stretch is compared with the points where a vanished peak crosses the floor, and a dip with one lowest point has to keep it. That the middle fits as well as the lowest point found, apart from rounding, is checked on every call.
 - The drive voltage is compared with trying every step, at tolerances down to 0, and "met" with a scan across the calibration's range.
 - The proposed measurement is compared with trying every step and order, on generators of up to 400 steps. Making it leaves only the true calibration, in a case with three rivals, and it never takes a rival out of the next run's search. Its forecasts come from five strengths in each range, so they're close estimates and not strict bounds.
@@ -152,4 +156,4 @@ These hold for any run that prints a report, whatever `jn` returns. They all res
 - Simulated noise seldom makes a poor fit at the default `--scatter`, and listing unseen peaks doesn't hide one.
 - The printed report is read back on generated input, for every rival and for voltages that the generator can give, and for no "Set" or "met" from a range that it says is cut off. Its cautions and the refusals of bad input are tested on examples.
 
-All the test data is simulated. Tens of peaks take hundredths of a second, and a sweep of 10,000 takes a few seconds, as one spectrum or as 500. Hundreds of different orders, or thousands of repeats that leave Vpi open, can take half a minute or more.
+All the test data is simulated. Tens of peaks take hundredths of a second, and a sweep of 10,000 takes a few seconds, as one spectrum or as 500. A sweep of 500 readings takes under a second for order 100, two seconds for order 2,000 and ten for order 5,000. Hundreds of different orders can take half a minute or more. So can a wide range of Vpi that's left open by thousands of repeats, or by a sweep of a high order.

@@ -1383,3 +1383,32 @@ test "each percentage has six figures under a tolerance of 0.1, and else three" 
     }
   })
 }
+
+test "a worst peak that's under the floor is only said to be so" with scenarios {
+  input = """
+    volts,order,height
+    0,0,1000
+    1,0,640
+    1,1,171
+    2,1,343
+    2,3,-7
+
+    """
+
+  expected = """
+    Fitted 5 peaks (1 under the floor), trying Vpi from 2.000 V to 2000 V.
+
+    Warning: no calibration fits these peaks within their noise, so don't rely on what follows.
+    Check the peaks, --noise, --scatter and --min-vpi.
+    Worst peak by calibration 1: order 3 at 2.000 V, measured under the floor, expected 9.047.
+
+    One calibration survives:
+      #  Vpi (V)       range (V)   rad/V  total height  chi-square
+      1    3.545  3.120 to 4.163  0.8863          1003       47.47
+
+    """
+
+  with_tool(() => {
+    expect calibrate("-", "--min-vpi 2", input) == CommandResult { exit_code: 1, stdout: expected }
+  })
+}
