@@ -1364,23 +1364,19 @@ fn count_figures(number: Str) -> Int {
   digits.size - digits.bytes.skip(0, "0")
 }
 
-test "each percentage has six figures under a tolerance of 0.1, and else three" (thousandths: u16)
-    with scenarios {
+test "each percentage has six figures under a tolerance of 0.1, and else three" (
+  thousandths: u16,
+  pick: u8,
+) with scenarios {
   set_time_limit(120s)
+  (tolerance, figures) =
+    [(0.0, 6), (0.001, 6), (0.09999999999999999, 6), (0.1, 3), (1.0, 3)][pick % 5]
   wanted = "--min-vpi 2 --want 0={F64(thousandths) / 1000.0} --want 9=0"
   with_tool(() => {
-    for (tolerance, figures) in [
-      (0.0, 6),
-      (0.001, 6),
-      (0.09999999999999999, 6),
-      (0.1, 3),
-      (1.0, 3),
-    ] {
-      printed = calibrate("carrier", "{wanted} --tolerance {tolerance}").stdout
-      numbers = printed.words().filter_map(word => word.strip_suffix("%").map(number => "{number}"))
-      expect numbers.size == 16 and numbers[4] == "0"
-      expect numbers.all(number => number == "0" or count_figures(number) == figures)
-    }
+    printed = calibrate("carrier", "{wanted} --tolerance {tolerance}").stdout
+    numbers = printed.words().filter_map(word => word.strip_suffix("%").map(number => "{number}"))
+    expect numbers.size == 16 and numbers[4] == "0"
+    expect numbers.all(number => number == "0" or count_figures(number) == figures)
   })
 }
 
