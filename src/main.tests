@@ -1,26 +1,16 @@
-// These tests run the real main, and the real jn, on a simulated machine. The examples were made
-// from a modulator whose Vpi is 3.4 V.
+// These tests run the real main, and the real jn, on a simulated machine.
 import math { pi }
 import server/scenarios { CommandResult, run_command }
 import ./bench { Bench }
 import ./bessel
 import ./calibration
+import ./end_to_end/helpers {
+  calibrate, carrier, drifting, recommended, rows_under, run_labeled, run_on, sweep, two_spectra,
+}
 import ./generator { Volts }
-
-const sweep: Str = embed "../examples/sweep.csv"
-const carrier: Str = embed "../examples/carrier.csv"
-const drifting: Str = embed "../examples/drifting.csv"
 
 fn with_tool(scene: fn()) {
   scenarios.run(main, autostart: false, files: [("sweep", sweep), ("carrier", carrier)], scene)
-}
-
-fn calibrate(file: Str, options: Str = "", input: Str = "") -> CommandResult {
-  run_command("{file} --floor 3 --limit 5 --step 0.01 {options}".trim(), input: input)
-}
-
-fn run_on(rows: Str, options: Str = "") -> CommandResult {
-  calibrate("-", options, "volts,order,height\n{rows}")
 }
 
 fn refused(message: Str) -> CommandResult {
@@ -252,9 +242,6 @@ test "a range that reaches the end of the search is flagged" with scenarios {
   })
 }
 
-// Exact heights, from which Vpi is 3.365 to 3.435 V.
-const two_spectra = "1,0,636.3\n1,1,171.7\n2,0,97.4\n2,1,338.6\n"
-
 test "a range that --max-vpi cuts off leaves the division uncertain" with scenarios {
   expected = """
     Fitted 4 peaks (0 under the floor), trying Vpi from 3.000 V to 3.360 V.
@@ -473,25 +460,6 @@ test "a measurement that may not settle it says so" with scenarios {
   })
 }
 
-// The rows of the table under the line that has `heading`, each as its words.
-fn rows_under(heading: Str, printed: Str) -> List<List<Text>> {
-  lines = printed.lines()
-  start = lines.find_where(line => line.contains(heading)) else return []
-  table_lines = lines[start + 2..]
-  end = table_lines.find_where(line => not line.starts_with("  ")) else table_lines.size
-  table_lines[..end].map(line => line.words().map(word => "{word}"))
-}
-
-// Every voltage that the report tells me to set or to measure at.
-fn recommended(printed: Str) -> List<Volts> {
-  var texts = rows_under("For the wanted division", printed).map(row => row[1])
-  for lead in ["\nSet ", "\nTry ", ") at ", "order 1 at ", "order 2 at "] {
-    if printed.cut_text(lead).1 is some(rest) { texts.push(rest.cut(' ').0) }
-  }
-
-  texts.map(text => Volts.read(text) else panic("{text} isn't a voltage"))
-}
-
 data Session { strength: u8, has_sidebands: Bool, step: u32, limit: u32, percent: u8 }
 
 test "the report has every rival, and only voltages that I can set" (session: Session)
@@ -556,10 +524,6 @@ test "a guess at Vpi never makes me surer, and changes nothing if it cuts nothin
       expect (bench.height(volts, 0) / 10.0).is_near(F64(percent), 1.0)
     }
   })
-}
-
-fn run_labeled(rows: Str, options: Str = "") -> CommandResult {
-  calibrate("-", options, "volts,order,height,spectrum\n{rows}")
 }
 
 test "a sweep whose power drifts gets a total for each spectrum, and a voltage to set"
