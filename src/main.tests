@@ -9,12 +9,8 @@ import ./end_to_end/helpers {
 }
 import ./generator { Volts }
 
-fn with_tool(scene: fn()) {
+pub fn with_tool(scene: fn()) {
   scenarios.run(main, autostart: false, files: [("sweep", sweep), ("carrier", carrier)], scene)
-}
-
-fn refused(message: Str) -> CommandResult {
-  CommandResult { exit_code: 2, stderr: "sidebands: {message}\n" }
 }
 
 test "a full sweep gives one calibration" with scenarios {
@@ -329,25 +325,6 @@ test "peaks that hardly limit Vpi are flagged" with scenarios {
   })
 }
 
-test "bad input is refused" with scenarios {
-  with_tool(() => {
-    expect calibrate("x") == refused(`"x": no such file or folder`)
-    expect run_on("1,0,tall\n") == refused("height: must be a number, on line 2")
-    expect run_on("") == refused("there are no peaks")
-    expect run_command("sweep --floor 0 --limit 5 --step 0.01")
-      == refused("--floor: has to be from 1e-30 to 1e30 (see --help)")
-    expect calibrate("sweep", "--min-vpi 5 --max-vpi 4") == refused(analysis.BadRange.empty.message)
-    expect calibrate("sweep", "--min-vpi 0.0001") == refused(analysis.BadRange.too_deep.message)
-  })
-}
-
-test "a file that isn't UTF-8 is refused" with scenarios {
-  with_tool(() => {
-    scenarios.write_file("latin", concat(["volts,order,height,note\n1,0,50,", [u8(0xb5)], "W\n"]))
-    expect calibrate("latin") == refused("the peaks aren't UTF-8 text")
-  })
-}
-
 // A first sideband never has over 33.86% of the light.
 test "a share may be off by one point, unless --tolerance says otherwise" with scenarios {
   with_tool(() => {
@@ -553,52 +530,6 @@ test "a sweep whose power drifts gets a total for each spectrum, and a voltage t
   })
 }
 
-test "spectra that say nothing are named, and all are listed in order of first appearance"
-    with scenarios {
-  input = """
-    spectrum,volts,order,height
-    off,0,0,1000
-    off,0,1,0
-    run 2,2,0,65.4
-    Run 2,1.3,0,454.1
-    dark,9,0,2.9
-    dark,9,1,-1
-    Run 2,1.3,1,240.0
-     run 2 ,2,1,241.1
-    mirror,4,1,80
-    mirror,4,-1,20
-    run 2,2,2,71.5
-    Run 2,1.3,2,23.5
-    lone,7,0,500
-
-    """
-
-  expected = """
-    Fitted 6 peaks (0 under the floor) in 2 spectra, trying Vpi from 0.2000 V to 2000 V.
-    Left out for saying nothing about Vpi: off, dark, mirror, lone.
-
-    One calibration survives:
-      #  Vpi (V)       range (V)   rad/V  lowest total  chi-square
-      1    3.392  3.342 to 3.444  0.9262         701.1        7.67
-
-    Each spectrum, by calibration 1:
-      spectrum  peaks  total height  chi-square
-         run 2      3         701.1        1.75
-         Run 2      3         980.4        5.92
-
-    For the wanted division of light:
-      #   drive  order  wanted  expected           range   division
-      1  1.55 V      0   30.0%     30.0%  28.7% to 31.3%  uncertain
-      1  1.55 V      1   30.0%     30.0%  29.6% to 30.4%  uncertain
-    Try 1.55 V, and measure there: the calibration's range could miss --tolerance.
-
-    """
-
-  with_tool(() => {
-    expect calibrate("-", "--want 0=30 --want 1=30", input) == CommandResult { stdout: expected }
-  })
-}
-
 test "rivals from one labeled spectrum are told apart by two peaks" with scenarios {
   input = """
     volts,order,height,spectrum
@@ -756,16 +687,6 @@ test "the carrier's null is found from two readings under one label" with scenar
   })
 }
 
-test "a blank label is refused, and so is a file with no spectrum left" with scenarios {
-  with_tool(() => {
-    expect run_labeled("1,0,636.3,a\n1,1,171.7,a\n2,0,97.4, \n")
-      == refused("spectrum: can't be blank or have a control character, on line 4")
-    result = run_labeled("0,0,1000,a\n2.2,0,41.2,b\n")
-    expect result == refused("{peaks.Unusable.no_spectrum_left}")
-    expect result.stderr.contains("spectrum")
-  })
-}
-
 test "--help mentions the spectrum column" with scenarios {
   with_tool(() => { expect run_command("--help").stdout.contains("spectrum") })
 }
@@ -774,39 +695,6 @@ test "a label can't break a line of the report, or turn it round" with scenarios
   with_tool(() => {
     printed = run_labeled("1,0,636,a\u{202e}b\n1,1,172,a\u{202e}b\n1,0,5,c\u{2028}d\n").stdout
     expect printed.contains(" a\u{fffd}b ") and printed.contains(": c\u{fffd}d.\n")
-  })
-}
-
-// Two rows that say nothing, and where each goes in the file.
-type Blunder = dark | undriven | one_peak
-data Useless { blunder: Blunder, volts: u8, order: u8, places: [u8; 2] }
-
-fn Useless.rows(self, label: Str) -> List<Text> {
-  match @blunder {
-    :dark => ["{@volts},{@order},2.9,{label}", "1,0,-1,{label}"]
-    :undriven => ["0,0,10,{label}", "0,{@order},700,{label}"]
-    :one_peak => ["{@volts},{@order},80,{label}", "{@volts},-{@order},0,{label}"]
-  }
-}
-
-test "spectra that are left out are named, and change nothing else" (
-  extras: [Useless; 3],
-  has_rivals: Bool,
-) with scenarios {
-  set_time_limit(120s)
-  var rows: List<Text> = ["2.2,0,40.9,a", "2.2,1,326.8,a"]
-  if not has_rivals { rows += ["1.84,0,111.6,b", "1.84,1,233.5,b", "1.84,5,0,b"] }
-  before = rows.join("\n")
-  for i, extra in extras {
-    for j, row in extra.rows("x{i}") { rows.insert(Int(extra.places[j]) % (rows.size + 1), row) }
-  }
-
-  labels = Set.of(rows.filter(row => row.contains("x")).map(row => "{row.last_bytes(2)}")).keys()
-  with_tool(() => {
-    plain = run_labeled(before, "--want 0=50")
-    (first, some(rest)) = plain.stdout.cut('\n') else panic("expected a report")
-    stdout = "{first}\nLeft out for saying nothing about Vpi: {labels.join(", ")}.\n{rest}"
-    expect run_labeled(rows.join("\n"), "--want 0=50") == CommandResult { stdout }
   })
 }
 
@@ -1094,161 +982,6 @@ test "a label can't break the worst peak's line, or turn it round" with scenario
   })
 }
 
-test "spectra from a laser that has dropped out don't outvote the bright ones" with scenarios {
-  input = """
-    volts,order,height,spectrum
-    5.0,-1,67.9,s0
-    5.0,0,85.2,s0
-    5.0,1,66.6,s0
-    4.99,-1,67.3,s1
-    4.99,0,85.8,s1
-    4.99,1,68.6,s1
-    4.98,-1,67.0,s2
-    4.98,0,85.2,s2
-    4.98,1,67.6,s2
-    4.97,-1,64.8,s3
-    4.97,0,88.4,s3
-    4.97,1,65.0,s3
-    4.96,-1,64.6,s4
-    4.96,0,91.2,s4
-    4.96,1,63.6,s4
-    2.71,-1,0.4,s229
-    2.71,0,3.2,s229
-    2.71,1,0.2,s229
-    2.2,-1,-0.0,s280
-    2.2,0,3.0,s280
-    2.2,1,-0.5,s280
-    1.33,-1,3.1,s367
-    1.33,0,0.1,s367
-    1.33,1,-0.4,s367
-    0.9,-1,3.6,s410
-    0.9,0,0.3,s410
-    0.9,1,-1.0,s410
-
-    """
-
-  expected = """
-    Fitted 15 peaks (0 under the floor) in 5 spectra, trying Vpi from 1.500 V to 5000 V.
-    Left out for saying nothing about Vpi: s229, s280, s367, s410.
-
-    2 calibrations fit comparably well:
-      #  Vpi (V)         range (V)    rad/V  lowest total  chi-square
-      1   3.3983  3.3903 to 3.4063  0.92446         991.3        3.82
-      2    11.78    11.71 to 11.85   0.2667         235.8       10.53
-
-    Each spectrum, by calibration 1:
-      spectrum  peaks  total height  chi-square
-            s0      3         991.3        1.35
-            s1      3          1005        0.35
-            s2      3          1001        1.73
-            s3      3         997.1        0.01
-            s4      3          1006        0.38
-
-    To tell them apart, measure orders 0 and 1 at 2.38 V, add them as one new spectrum and run again:
-      #  order 0 / sum             range
-      1         3.954%      0% to 6.769%
-      2         89.93%  88.48% to 91.31%
-    No two of these ranges overlap.
-
-    For the wanted division of light:
-      #   drive  order  wanted  expected           range  division
-      1  1.22 V      0   50.0%     49.9%  49.7% to 50.1%       met
-      2  4.22 V      0   50.0%     50.1%  49.6% to 50.5%       met
-    The voltage depends on which calibration is right, so settle that first.
-
-    """
-
-  with_tool(() => {
-    expect calibrate("-", "--want 0=50 --min-vpi 1.5", input) == CommandResult { stdout: expected }
-  })
-}
-
-test "--noise sets how tall a spectrum has to be, and just that height keeps it" with scenarios {
-  input = """
-    volts,order,height,spectrum
-    1,0,642.8,a
-    1,1,170.9,a
-    0.5,0,8.9,dim
-    0.5,1,0.3,dim
-    2,0,79.5,b
-    2,1,283.9,b
-    0.6,0,9,edge
-    0.6,1,1.1,edge
-    9,0,4.2,dark
-    9,1,3.3,dark
-
-    """
-
-  expected = """
-    Fitted 6 peaks (1 under the floor) in 3 spectra, trying Vpi from 2.000 V to 2000 V.
-    Left out for saying nothing about Vpi: dim, dark.
-
-    One calibration survives:
-      #  Vpi (V)       range (V)   rad/V  lowest total  chi-square
-      1    3.393  3.342 to 3.445  0.9260         10.53        0.54
-
-    Each spectrum, by calibration 1:
-      spectrum  peaks  total height  chi-square
-             a      2          1003        0.45
-             b      2         835.6        0.09
-          edge      2         10.53        0.00
-
-    For the wanted division of light:
-      #   drive  order  wanted  expected           range   division
-      1  1.22 V      0   50.0%     49.8%  48.6% to 50.9%  uncertain
-    Try 1.22 V, and measure there: the calibration's range could miss --tolerance.
-
-    """
-
-  with_tool(() => {
-    expect calibrate("-", "--noise 2 --min-vpi 2 --want 0=50", input)
-      == CommandResult { stdout: expected }
-  })
-}
-
-test "a file of dark spectra is refused, with the rule" with scenarios {
-  with_tool(() => {
-    expect run_labeled("1,0,5.9,a\n1,1,1.5,a\n2,0,0.8,b\n2,1,3.1,b\n") == refused(
-      "no spectrum says anything about Vpi: each needs a height of at least the floor plus three times --noise, a peak above 0 V, and two different orders or voltages"
-    )
-  })
-}
-
-// The floor, the noise and the heights are whole numbers of one unit, from 1e-25 to 1e20. So their
-// sums are exact here, though not as floats.
-data Dropout { unit: u8, floor: u8, noise: u8?, rows: List<DarkRow> }
-data DarkRow { volts: u8, order: i8, shortfall: u8, spectrum: u8 }
-
-test "a spectrum only counts once a height reaches the floor plus three times the noise" (
-  dropout: Dropout,
-) with scenarios {
-  set_time_limit(120s)
-  (unit, floor) = ("e{Int(dropout.unit) % 46 - 25}", Int(dropout.floor) + 1)
-  var options = "- --floor {floor}{unit} --limit 5 --step 0.05 --min-vpi 1.2 --want 0=50"
-  var needed = 2 * floor
-  if dropout.noise.map(drawn => Int(drawn) + 1) is some(noise) {
-    options += " --noise {noise}{unit}"
-    needed = floor + 3 * noise
-  }
-
-  bright = "volts,order,height,spectrum\n2.2,0,4090{unit},a\n2.2,1,32680{unit},a\n"
-  var dark = "1,1,{needed - 1}.999999{unit},x0\n", labels: List<Text> = ["x0"]
-  for row in dropout.rows {
-    label = "x{row.spectrum % 3}"
-    dark += "{row.volts % 10},{row.order % 4},{needed - 1 - row.shortfall}{unit},{label}\n"
-    labels.push_unique(label)
-  }
-
-  with_tool(() => {
-    plain = run_command(options, input: bright).stdout
-    (first, some(rest)) = plain.cut('\n') else panic("expected a report")
-    stdout = "{first}\nLeft out for saying nothing about Vpi: {labels.join(", ")}.\n{rest}"
-    expect run_command(options, input: "{bright}{dark}") == CommandResult { stdout }
-    expect run_command(options, input: "{bright}{dark}1,0,{needed}{unit},x0\n").stdout
-      .contains(" in 2 spectra,")
-  })
-}
-
 test "a pair isn't proposed where only the rivals' totals differ" with scenarios {
   input = """
     volts,order,height,spectrum
@@ -1284,15 +1017,6 @@ test "a pair isn't proposed where only the rivals' totals differ" with scenarios
     expect calibrate("-", "--min-vpi 1.2", input) == CommandResult { stdout: expected }
     settled = calibrate("-", "--min-vpi 1.2", "{input}1.03,0,617.9,c\n1.03,1,179.7,c\n").stdout
     expect rows_under("One calibration", settled).map(row => row[1]) == ["3.400"]
-  })
-}
-
-test "a column headed Spectrum is refused, and not fitted at one power" with scenarios {
-  input = "volts,order,height,Spectrum\n1.5,-1,290.9,a\n1.5,1,290.9,a\n2,-1,287.8,b\n2,1,287.8,b\n"
-  with_tool(() => {
-    expect calibrate("-", "--min-vpi 2 --want 0=0", input) == refused(
-      "write the labels' heading as `spectrum`, with no capitals and no spaces around it"
-    )
   })
 }
 
