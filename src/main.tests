@@ -1,239 +1,9 @@
-// These tests run the real main, and the real jn, on a simulated machine.
-import math { pi }
-import server/scenarios { CommandResult, run_command }
-import ./bench { Bench }
-import ./bessel
-import ./calibration
-import ./end_to_end/helpers {
-  calibrate, carrier, drifting, recommended, rows_under, run_labeled, run_on, sweep, two_spectra,
-}
-import ./generator { Volts }
+// The command's tests are in end_to_end/, which has a file for each topic.
+import server/scenarios
+import ./end_to_end/helpers { carrier, sweep }
 
+// Lets `scene` run the real main, and the real jn, on a simulated machine that has two of the
+// examples as files.
 pub fn with_tool(scene: fn()) {
   scenarios.run(main, autostart: false, files: [("sweep", sweep), ("carrier", carrier)], scene)
-}
-
-test "a full sweep gives one calibration" with scenarios {
-  expected = """
-    Fitted 20 peaks (2 under the floor), trying Vpi from 0.3100 V to 3100 V.
-
-    One calibration survives:
-      #  Vpi (V)         range (V)    rad/V  total height  chi-square
-      1   3.4058  3.3898 to 3.4220  0.92241          1003       12.35
-
-    """
-
-  with_tool(() => {
-    expect calibrate("sweep") == CommandResult { stdout: expected }
-  })
-}
-
-test "the carrier alone leaves rivals, which are all shown" with scenarios {
-  expected = """
-    Fitted 2 peaks (0 under the floor), trying Vpi from 1.200 V to 2200 V.
-
-    3 calibrations fit comparably well:
-      #  Vpi (V)       range (V)   rad/V  total height  chi-square
-      1    3.400  3.367 to 3.433  0.9241         981.6        0.00
-      2    2.426  2.401 to 2.450   1.295         981.6        0.00
-      3    1.406  1.396 to 1.417   2.234         981.6        0.00
-
-    To tell them apart, measure the carrier (order 0) at 4.34 V, add it to the file and run again:
-      #  expected height           range
-      1            154.3  138.9 to 170.4
-      2  under the floor     up to 5.004
-      3            48.12  38.96 to 57.63
-    No two of these ranges overlap.
-
-    """
-
-  with_tool(() => {
-    expect calibrate("carrier", "--min-vpi 1.2") == CommandResult { stdout: expected }
-    expect calibrate("carrier").stdout.contains("\n10 calibrations fit")
-  })
-}
-
-// The carrier's null is either between the two voltages or above them, and both fit exactly.
-test "two readings beside the carrier's null leave both of their rivals" with scenarios {
-  rows = "volts,order,height\n2.764,0,0.000301\n2.766,0,0.0001275\n"
-  with_tool(() => {
-    result =
-      run_command("- --floor 1e-5 --limit 5 --step 0.001 --min-vpi 2 --want 0=0", input: rows)
-    expect rows_under("2 calibrations", result.stdout).map(row => row[1]) == ["3.61830", "3.612390"]
-    expect result.stdout.ends_with("settle that first.\n")
-  })
-}
-
-// The carrier is under the floor on both sides of its null, so a stretch of Vpi fits exactly.
-const null_found = "0,0,1000\n2.6,0,0\n"
-
-test "the voltage at which the carrier vanished is the one to set for its null" with scenarios {
-  with_tool(() => {
-    printed = run_on(null_found, "--min-vpi 2 --want 0=0").stdout
-    expect printed.contains("  1    3.393  3.191 to 3.615  0.9258          1000        0.00\n")
-    expect printed.ends_with("\nSet 2.6 V.\n")
-  })
-}
-
-test "a division is worked out from the middle of a level stretch" with scenarios {
-  expected = """
-    Fitted 2 peaks (1 under the floor), trying Vpi from 2.000 V to 2600 V.
-
-    One calibration survives:
-      #  Vpi (V)       range (V)   rad/V  total height  chi-square
-      1    3.393  3.191 to 3.615  0.9258          1000        0.00
-
-    For the wanted division of light:
-      #   drive  order  wanted  expected           range   division
-      1  1.55 V      0   30.0%     30.0%  24.7% to 35.4%  uncertain
-      1  1.55 V      1   30.0%     30.0%  28.3% to 31.5%  uncertain
-    Try 1.55 V, and measure there: the calibration's range could miss --tolerance.
-
-    """
-
-  with_tool(() => {
-    expect run_on(null_found, "--min-vpi 2 --want 0=30 --want 1=30")
-      == CommandResult { stdout: expected }
-  })
-}
-
-test "a null between the generator's steps gets the nearest one" with scenarios {
-  expected = """
-    Fitted 2 peaks (1 under the floor), trying Vpi from 2.000 V to 2620 V.
-
-    One calibration survives:
-      #  Vpi (V)       range (V)   rad/V  total height  chi-square
-      1    3.419  3.216 to 3.643  0.9188          1000        0.00
-
-    For the wanted division of light:
-      #  drive  order  wanted  expected         range  division
-      1  2.6 V      0      0%  0.00698%  0% to 0.759%       met
-    Set 2.6 V.
-
-    """
-
-  options = "- --floor 3 --limit 5 --step 0.05 --min-vpi 2 --want 0=0"
-  with_tool(() => {
-    expect run_command(options, input: "volts,order,height\n0,0,1000\n2.62,0,0\n")
-      == CommandResult { stdout: expected }
-  })
-}
-
-test "the total height is that of the level stretch's middle" with scenarios {
-  expected = """
-    Fitted 2 peaks (1 under the floor), trying Vpi from 2.000 V to 2600 V.
-
-    One calibration survives:
-      #  Vpi (V)       range (V)   rad/V  total height  chi-square
-      1    3.400  3.205 to 3.628  0.9241         999.9        0.00
-
-    For the wanted division of light:
-      #   drive  order  wanted  expected           range   division
-      1  1.22 V      0   50.0%     49.9%  45.3% to 54.7%  uncertain
-    Try 1.22 V, and measure there: the calibration's range could miss --tolerance.
-
-    """
-
-  with_tool(() => {
-    expect run_on("2.6,0,0\n2.6,1,270\n", "--min-vpi 2 --want 0=50")
-      == CommandResult { stdout: expected }
-  })
-}
-
-test "each rival and its forecast come from the middle of its own stretch" with scenarios {
-  expected = """
-    Fitted 2 peaks (1 under the floor), trying Vpi from 1.200 V to 2600 V.
-
-    2 calibrations fit comparably well:
-      #  Vpi (V)       range (V)   rad/V  total height  chi-square
-      1    3.393  3.191 to 3.615  0.9258          1000        0.00
-      2    1.479  1.419 to 1.543   2.124          1000        0.00
-
-    To tell them apart, measure order 1 at 1.81 V, add it to the file and run again:
-      #  expected height           range
-      1            332.0  289.8 to 372.7
-      2  under the floor     up to 7.047
-    No two of these ranges overlap.
-
-    For the wanted division of light:
-      #   drive  order  wanted  expected           range   division
-      1  1.22 V      0   50.0%     49.8%  45.0% to 54.5%  uncertain
-      2  0.53 V      0   50.0%     50.0%  46.8% to 53.2%  uncertain
-    The voltage depends on which calibration is right, so settle that first.
-
-    """
-
-  with_tool(() => {
-    expect run_on(null_found, "--min-vpi 1.2 --want 0=50") == CommandResult { stdout: expected }
-  })
-}
-
-test "only the part of a level stretch that was searched counts" with scenarios {
-  expected = """
-    Fitted 2 peaks (1 under the floor), trying Vpi from 3.400 V to 2600 V.
-
-    One calibration survives:
-      #  Vpi (V)       range (V)   rad/V  total height  chi-square
-      1    3.473  3.400 to 3.615  0.9046          1000        0.00
-    A range is cut off at the lowest Vpi that was tried. To look further, lower --min-vpi.
-
-    For the wanted division of light:
-      #   drive  order  wanted  expected           range   division
-      1  1.25 V      0   50.0%     49.7%  48.1% to 52.7%  uncertain
-    Try 1.25 V, and measure there: the calibration's range could miss --tolerance.
-
-    """
-
-  with_tool(() => {
-    expect run_on(null_found, "--min-vpi 3.4 --want 0=50") == CommandResult { stdout: expected }
-  })
-}
-
-test "the number written for a peak under the floor changes nothing" with scenarios {
-  with_tool(() => {
-    reports =
-      ["-5", "0", "2.999", "3"].map(height => { run_on("0,0,1000\n2.6,0,{height}\n").stdout })
-
-    expect reports[0] == reports[1] and reports[1] == reports[2] and reports[2] != reports[3]
-  })
-}
-
-test "peaks that hardly limit Vpi are flagged" with scenarios {
-  with_tool(() => {
-    expect run_on("1,1,50\n").stdout.contains("so its Vpi means little")
-  })
-}
-
-data Session { strength: u8, has_sidebands: Bool, step: u32, limit: u32, percent: u8 }
-
-test "the report has every rival, and only voltages that I can set" (session: Session)
-    with scenarios {
-  set_time_limit(120s)
-  bench = Bench { strength: 0.3 + F64(session.strength) / 120.0 }
-  var rows = "volts,order,height\n"
-  for order in 0..if session.has_sidebands { 3 } else { 1 } {
-    for volts in [0.0, 2.2] { rows.add("{volts},{order},{bench.height(volts, order)}\n") }
-  }
-
-  step = Volts.units(1_000_003 + Int(session.step) / 16)
-  limit = step + Volts.units(Int(session.limit))
-  options = "- --floor 3 --min-vpi 1 --step {step} --limit {limit} --want 0={session.percent % 101}"
-  measured = peaks.parse(rows, Noise { floor: 3.0, background: 1.0, scatter: 0.02 })
-  count = calibration.find(measured, bessel.Range { low: pi / 2200.0, high: pi }).rivals.size
-  with_tool(() => {
-    result = run_command(options, input: rows)
-    expect result.exit_code == 0
-    shown =
-      rows_under(if count == 1 { "One calibration" } else { "{count} calibrations" }, result.stdout)
-    expect shown.size == count
-    expect shown.any(
-      row => (row[2].to_float() else 0.0) <= pi / bench.strength <= (row[4].to_float() else 0.0)
-    )
-    expect rows_under("To tell them apart", result.stdout).size
-      == if count == 1 { 0 } else { count }
-
-    voltages = recommended(result.stdout)
-    expect voltages.size >= if count == 1 { 1 } else { count + 1 }
-    expect voltages.all(volts => 0 <= volts <= limit and volts.units % step.units == 0)
-  })
 }
