@@ -1,6 +1,6 @@
-const noise = Noise { floor: 3.0, background: 1.0, scatter: 0.02 }
+import ./bench { usual_noise }
 
-fn parse_rows(rows: Str) -> Measurements { parse("volts,order,height\n{rows}", noise) }
+fn parse_rows(rows: Str) -> Measurements { parse("volts,order,height\n{rows}", usual_noise) }
 
 test "a height is kept only from the floor up" {
   measured = parse_rows("1.5,0,80\n2,-1,3\n0,2,2.99\n1,3,-0.4\n")
@@ -14,7 +14,7 @@ test "a height is kept only from the floor up" {
 }
 
 test "columns come in any order, with others among them" {
-  measured = parse("height,note,order,volts\r\n 1e2 ,warm, +1, 0.5\r\n", noise)
+  measured = parse("height,note,order,volts\r\n 1e2 ,warm, +1, 0.5\r\n", usual_noise)
   expect measured.peaks == [Peak { volts: 0.5, order: 1, reading: :seen(100.0) }]
 }
 
@@ -39,7 +39,7 @@ expect parse_rows("0,0,100\n0,1,0\n") fails Unusable.never_driven
 expect Noise { floor: 9.0, background: 3.0, scatter: 0.25 }.deviation(16.0) == 5.0
 
 fn peak(volts: F64, order: SignedOrder, height: Height) -> Peak {
-  Peak { volts, order, reading: noise.reading(height) }
+  Peak { volts, order, reading: usual_noise.reading(height) }
 }
 
 test says_nothing {
@@ -74,16 +74,18 @@ test "a spectrum that's left out leaves only its label" {
     [peak(0.0, 0, 9.0), peak(1.0, 0, 7.0), peak(1.0, 1, 4.0)],
   )
   groups = [Group { label: "z", peaks: first }, lone, Group { label: "a", peaks: second }]
-  measured = Measurements.labeled(groups, noise)
+  measured = Measurements.labeled(groups, usual_noise)
   expect measured.left_out == ["lone"]
   expect measured.peaks == first + second and measured.top_volts == 2.0
   expect measured.spectra
     == [Spectrum { label: "z", start: 0, end: 2 }, Spectrum { label: "a", start: 2, end: 5 }]
 }
 
-expect Measurements.labeled([lone], noise) fails Unusable.no_spectrum_left
+expect Measurements.labeled([lone], usual_noise) fails Unusable.no_spectrum_left
 
-fn parse_labeled(rows: Str) -> Measurements { parse("volts,order,height,spectrum\n{rows}", noise) }
+fn parse_labeled(rows: Str) -> Measurements {
+  parse("volts,order,height,spectrum\n{rows}", usual_noise)
+}
 
 test "labels are trimmed and compared exactly, and their rows needn't be adjacent" {
   measured =
@@ -102,7 +104,7 @@ test "the column is found as the others are" {
     ("Spectrum 2", false),
     ("spectrum 2", false),
   )
-  expect parse("{heading},volts,order,height\r\na,1,0,50\r\na,1,1,5\r\n", noise).is_labeled
+  expect parse("{heading},volts,order,height\r\na,1,0,50\r\na,1,1,5\r\n", usual_noise).is_labeled
     == is_labeled
 }
 
@@ -126,15 +128,15 @@ test "labels are never ignored for capitals or spaces in their heading" (
   heading = "\"{padding(before)}{word}{padding(after)}\""
   alone = "volts,order,height,{heading}\n1,0,50,a\n1,1,5,a\n"
   if word == "spectrum" and padding(before + after).bytes.all(byte => byte is ' ' | '\t') {
-    expect parse(alone, noise).is_labeled
+    expect parse(alone, usual_noise).is_labeled
     return
   }
 
-  expect parse(alone, noise) fails Unusable.inexact_heading
+  expect parse(alone, usual_noise) fails Unusable.inexact_heading
   for both in ["spectrum,{heading}", "{heading},spectrum"] {
     expect parse(
       "{both},volts,order,height\na,a,1,0,50\na,a,1,1,5\n",
-      noise,
+      usual_noise,
     ) fails Unusable.inexact_heading
   }
 }

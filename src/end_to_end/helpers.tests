@@ -11,6 +11,12 @@ pub const drifting: Str = embed "../../examples/drifting.csv"
 // Exact heights, from which Vpi is 3.365 to 3.435 V.
 pub const two_spectra = "1,0,636.3\n1,1,171.7\n2,0,97.4\n2,1,338.6\n"
 
+// The same file with one row in place of another.
+pub fn replace_row(file: Str, row: Str, replacement: Str) -> Text {
+  expect file.count("\n{row}\n") == 1
+  file.replace("\n{row}\n", "\n{replacement}\n")
+}
+
 pub fn calibrate(file: Str, options: Str = "", input: Str = "") -> CommandResult {
   run_command("{file} --floor 3 --limit 5 --step 0.01 {options}".trim(), input: input)
 }

@@ -3,6 +3,12 @@ import server/scenarios { CommandResult, run_command }
 import ../main { with_tool }
 import ./helpers { calibrate, run_labeled }
 
+// The same report, with a second line that names these labels.
+fn with_left_out_line(report: Str, labels: [Text]) -> Text {
+  (first, some(rest)) = report.cut('\n') else panic("expected a report")
+  "{first}\nLeft out for saying nothing about Vpi: {labels.join(", ")}.\n{rest}"
+}
+
 test "spectra that say nothing are named, and all are listed in order of first appearance"
     with scenarios {
   input = """
@@ -187,9 +193,7 @@ test "spectra that are left out are named, and change nothing else" (
 
   labels = Set.of(rows.filter(row => row.contains("x")).map(row => "{row.last_bytes(2)}")).keys()
   with_tool(() => {
-    plain = run_labeled(before, "--want 0=50")
-    (first, some(rest)) = plain.stdout.cut('\n') else panic("expected a report")
-    stdout = "{first}\nLeft out for saying nothing about Vpi: {labels.join(", ")}.\n{rest}"
+    stdout = with_left_out_line(run_labeled(before, "--want 0=50").stdout, labels)
     expect run_labeled(rows.join("\n"), "--want 0=50") == CommandResult { stdout }
   })
 }
@@ -220,9 +224,7 @@ test "a spectrum only counts once a height reaches the floor plus three times th
   }
 
   with_tool(() => {
-    plain = run_command(options, input: bright).stdout
-    (first, some(rest)) = plain.cut('\n') else panic("expected a report")
-    stdout = "{first}\nLeft out for saying nothing about Vpi: {labels.join(", ")}.\n{rest}"
+    stdout = with_left_out_line(run_command(options, input: bright).stdout, labels)
     expect run_command(options, input: "{bright}{dark}") == CommandResult { stdout }
     expect run_command(options, input: "{bright}{dark}1,0,{needed}{unit},x0\n").stdout
       .contains(" in 2 spectra,")

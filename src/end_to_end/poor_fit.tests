@@ -1,7 +1,7 @@
 // When a fit is called poor.
 import server/scenarios { CommandResult }
 import ../main { with_tool }
-import ./helpers { calibrate, run_on, sweep }
+import ./helpers { calibrate, drifting, replace_row, run_on, sweep }
 
 // Every calibration predicts these two heights alike, and they're 12 apart. So the chi-square is
 // 12² over the sum of their variances.
@@ -37,23 +37,7 @@ test "listing peaks that weren't seen doesn't hide a poor fit" with scenarios {
 }
 
 test "a poor fit shows which spectrum to retake" with scenarios {
-  input = """
-    volts,order,height,spectrum
-    1,-1,170.8,a
-    1,0,642.8,a
-    1,1,170.9,a
-    1,3,-0.1,a
-    2,-1,272.4,b
-    2,0,79.5,b
-    2,1,400,b
-    2,3,9.6,b
-    3,-1,206.1,c
-    3,0,34.9,c
-    3,1,203.4,c
-    3,3,82.6,c
-
-    """
-
+  input = replace_row(drifting, "2,1,283.9,b", "2,1,400,b")
   expected = """
     Fitted 12 peaks (1 under the floor) in 3 spectra, trying Vpi from 0.3000 V to 3000 V.
 

@@ -1,26 +1,27 @@
 // The peak that a poor fit's warning names.
 import server/scenarios { CommandResult }
 import ../main { with_tool }
-import ./helpers { calibrate, run_labeled, run_on, two_spectra }
+import ./helpers { calibrate, replace_row, run_labeled, run_on, two_spectra }
+
+const good_sweep = """
+  volts,order,height
+  1,-1,170.8
+  1,0,642.8
+  1,1,170.9
+  1,2,9.9
+  2,-1,333.1
+  2,0,96.9
+  2,1,344.2
+  2,2,101.3
+  3,-1,177.2
+  3,0,30.1
+  3,1,174.9
+  3,2,231.5
+
+  """
 
 test "a poor fit names its worst peak, with the order's sign" with scenarios {
-  input = """
-    volts,order,height
-    1,-1,170.8
-    1,0,642.8
-    1,1,170.9
-    1,2,9.9
-    2,-1,452.7
-    2,0,96.9
-    2,1,344.2
-    2,2,101.3
-    3,-1,177.2
-    3,0,30.1
-    3,1,174.9
-    3,2,231.5
-
-    """
-
+  input = replace_row(good_sweep, "2,-1,333.1", "2,-1,452.7")
   expected = """
     Fitted 12 peaks (0 under the floor), trying Vpi from 0.3000 V to 3000 V.
 
@@ -45,23 +46,7 @@ test "a poor fit names its worst peak, with the order's sign" with scenarios {
 }
 
 test "a reading that's far too tall is named in full" with scenarios {
-  input = """
-    volts,order,height
-    1,-1,170.8
-    1,0,12428
-    1,1,170.9
-    1,2,9.9
-    2,-1,333.1
-    2,0,96.9
-    2,1,344.2
-    2,2,101.3
-    3,-1,177.2
-    3,0,30.1
-    3,1,174.9
-    3,2,231.5
-
-    """
-
+  input = replace_row(good_sweep, "1,0,642.8", "1,0,12428")
   expected = """
     Fitted 12 peaks (0 under the floor), trying Vpi from 2.000 V to 3000 V.
 
@@ -81,23 +66,8 @@ test "a reading that's far too tall is named in full" with scenarios {
 }
 
 test "of two peaks that are equally bad, the earlier row is named" with scenarios {
-  input = """
-    volts,order,height
-    1,-1,170.8
-    1,0,642.8
-    1,1,170.9
-    1,2,9.9
-    2,1,440
-    2,0,96.9
-    2,-1,440
-    2,2,101.3
-    3,-1,177.2
-    3,0,30.1
-    3,1,174.9
-    3,2,231.5
-
-    """
-
+  first_is_bad = replace_row(good_sweep, "2,-1,333.1", "2,1,440")
+  input = replace_row(first_is_bad, "2,1,344.2", "2,-1,440")
   expected = """
     Fitted 12 peaks (0 under the floor), trying Vpi from 0.3000 V to 3000 V.
 
@@ -117,23 +87,7 @@ test "of two peaks that are equally bad, the earlier row is named" with scenario
 }
 
 test "a fit that isn't poor names no peak" with scenarios {
-  input = """
-    volts,order,height
-    1,-1,170.8
-    1,0,642.8
-    1,1,170.9
-    1,2,9.9
-    2,-1,360
-    2,0,96.9
-    2,1,344.2
-    2,2,101.3
-    3,-1,177.2
-    3,0,30.1
-    3,1,174.9
-    3,2,231.5
-
-    """
-
+  input = replace_row(good_sweep, "2,-1,333.1", "2,-1,360")
   expected = """
     Fitted 12 peaks (0 under the floor), trying Vpi from 0.3000 V to 3000 V.
 
