@@ -85,6 +85,30 @@ test "a range that the default search cuts off leaves the division uncertain" wi
   })
 }
 
+test "a cut-off range leaves the division uncertain, though all of the range gives it"
+    with scenarios {
+  expected = """
+    Fitted 2 peaks (0 under the floor), trying Vpi from 2.000 V to 1000 V.
+
+    One calibration survives:
+      #  Vpi (V)      range (V)     rad/V  total height  chi-square
+      1     1000  7.656 to 1000  0.003142          1000        0.00
+    A range spans over a factor of 2, so its Vpi means little. Measure more orders or voltages.
+    A range is cut off at the highest Vpi that was tried. To look further, raise --max-vpi.
+
+    For the wanted division of light:
+      #  drive  order  wanted  expected         range   division
+      1    0 V      0    100%      100%  100% to 100%  uncertain
+    Try 0 V, and measure there: the calibration's range could miss --tolerance.
+
+    """
+
+  with_tool(() => {
+    expect run_on("0,0,1000\n1,0,1000\n", "--min-vpi 2 --want 0=100")
+      == CommandResult { stdout: expected }
+  })
+}
+
 test "only the rival whose range is cut off has its division called uncertain" with scenarios {
   with_tool(() => {
     printed = calibrate("carrier", "--min-vpi 1.4 --want 0=0").stdout

@@ -1,7 +1,7 @@
 // The voltage for a wanted division of the light, and when I'm told to set it.
 import server/scenarios { CommandResult, run_command }
 import ../main { with_tool }
-import ./helpers { calibrate, drifting }
+import ./helpers { calibrate, drifting, run_on, seven_peaks }
 
 test "the voltage for a wanted division is printed with the shares that it gives" with scenarios {
   expected = """
@@ -15,6 +15,62 @@ test "the voltage for a wanted division is printed with the shares that it gives
 
   with_tool(() => {
     expect calibrate("sweep", "--want 0=30 --want -1=30").stdout.ends_with(expected)
+  })
+}
+
+test "a file with CRLF, reordered columns and a note gets its voltage too" with scenarios {
+  file = """
+    height,note,order,volts
+    642.8,warm,0,1
+    170.9,warm,1,1
+    -0.1,warm,3,1
+    96.9,warm,0,2
+    333.1,warm,-1,2
+    30.1,warm,0,3
+    231.5,warm,2,3
+
+    """
+
+  expected = """
+    Fitted 7 peaks (1 under the floor), trying Vpi from 0.3000 V to 3000 V.
+
+    One calibration survives:
+      #  Vpi (V)       range (V)   rad/V  total height  chi-square
+      1    3.399  3.377 to 3.420  0.9243          1001        2.19
+
+    For the wanted division of light:
+      #   drive  order  wanted  expected           range  division
+      1  1.55 V      0   30.0%     30.1%  29.6% to 30.7%       met
+      1  1.55 V      1   30.0%     30.0%  29.8% to 30.2%       met
+    Set 1.55 V.
+
+    """
+
+  with_tool(() => {
+    scenarios.write_file("bench/peaks.csv", file.replace("\n", "\r\n"))
+    expect calibrate("bench/peaks.csv", "--want 0=30 --want -1=30")
+      == CommandResult { stdout: expected }
+  })
+}
+
+test "a division that needs more than the limit is missed, at the last whole step" with scenarios {
+  expected = """
+    Fitted 7 peaks (1 under the floor), trying Vpi from 0.3000 V to 3000 V.
+
+    One calibration survives:
+      #  Vpi (V)       range (V)   rad/V  total height  chi-square
+      1    3.399  3.377 to 3.420  0.9243          1001        2.19
+
+    For the wanted division of light:
+      #  drive  order  wanted  expected           range  division
+      1  1.8 V      0      0%     17.5%  17.0% to 18.1%    missed
+    By the fitted Vpi, no setting comes within --tolerance of that. The closest is shown.
+
+    """
+
+  with_tool(() => {
+    expect run_command("- --floor 3 --limit 2 --step 0.3 --want 0=0", input: seven_peaks)
+      == CommandResult { stdout: expected }
   })
 }
 
@@ -73,6 +129,27 @@ test "a voltage that suits two rivals is only settled if it suits both of their 
       .ends_with("\nSet 2.02 V.\n")
     expect run_command("{options} --tolerance 0.245", input: twins).stdout
       .ends_with("settle that first.\n")
+  })
+}
+
+test "a tiny share is printed with an exponent" with scenarios {
+  rough = "1,0,690\n1,1,160\n2,0,104\n2,1,318\n3,0,28\n3,2,245\n"
+  expected = """
+    Fitted 6 peaks (0 under the floor), trying Vpi from 0.3000 V to 3000 V.
+
+    One calibration survives:
+      #  Vpi (V)       range (V)   rad/V  total height  chi-square
+      1    3.424  3.371 to 3.479  0.9175          1008        5.62
+
+    For the wanted division of light:
+      #   drive  order  wanted  expected          range  division
+      1  2.62 V      0      0%  2.05e-5%  0% to 0.0423%       met
+    Set 2.62 V.
+
+    """
+
+  with_tool(() => {
+    expect run_on(rough, "--scatter 6 --want 0=0") == CommandResult { stdout: expected }
   })
 }
 

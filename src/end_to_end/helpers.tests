@@ -8,6 +8,9 @@ pub const sweep: Str = embed "../../examples/sweep.csv"
 pub const carrier: Str = embed "../../examples/carrier.csv"
 pub const drifting: Str = embed "../../examples/drifting.csv"
 
+pub const seven_peaks =
+  "volts,order,height\n1,0,642.8\n1,1,170.9\n1,3,-0.1\n2,0,96.9\n2,-1,333.1\n3,0,30.1\n3,2,231.5\n"
+
 // Exact heights, from which Vpi is 3.365 to 3.435 V.
 pub const two_spectra = "1,0,636.3\n1,1,171.7\n2,0,97.4\n2,1,338.6\n"
 

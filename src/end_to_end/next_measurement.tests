@@ -35,6 +35,32 @@ test "the same command finds the true calibration once the proposed peak is adde
   })
 }
 
+test "the proposed peak is within the limit, though the file's voltages are above it"
+    with scenarios {
+  expected = """
+    Fitted 2 peaks (0 under the floor), trying Vpi from 1.200 V to 2200 V.
+
+    3 calibrations fit comparably well:
+      #  Vpi (V)       range (V)   rad/V  total height  chi-square
+      1    3.400  3.367 to 3.433  0.9241         981.6        0.00
+      2    2.426  2.401 to 2.450   1.295         981.6        0.00
+      3    1.406  1.396 to 1.417   2.234         981.6        0.00
+
+    To tell them apart, measure order 1 at 0.5 V, add it to the file and run again:
+      #  expected height           range
+      1            49.66  43.10 to 56.55
+      2            92.59  83.02 to 102.6
+      3            222.3  198.3 to 247.6
+    No two of these ranges overlap.
+
+    """
+
+  with_tool(() => {
+    expect run_command("- --floor 3 --limit 0.5 --step 0.01 --min-vpi 1.2", input: carrier)
+      == CommandResult { stdout: expected }
+  })
+}
+
 test "a measurement that may not settle it says so" with scenarios {
   with_tool(() => {
     many = calibrate("carrier").stdout

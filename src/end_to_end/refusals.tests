@@ -3,7 +3,7 @@ import server/scenarios { CommandResult, run_command }
 import ../analysis
 import ../main { with_tool }
 import ../peaks
-import ./helpers { calibrate, run_labeled, run_on }
+import ./helpers { calibrate, run_labeled, run_on, seven_peaks }
 
 fn refused(message: Str) -> CommandResult {
   CommandResult { exit_code: 2, stderr: "sidebands: {message}\n" }
@@ -18,6 +18,20 @@ test "bad input is refused" with scenarios {
       == refused("--floor: has to be from 1e-30 to 1e30 (see --help)")
     expect calibrate("sweep", "--min-vpi 5 --max-vpi 4") == refused(analysis.BadRange.empty.message)
     expect calibrate("sweep", "--min-vpi 0.0001") == refused(analysis.BadRange.too_deep.message)
+  })
+}
+
+test "a step above the limit is refused" with scenarios {
+  with_tool(() => {
+    expect run_command("- --floor 3 --limit 2 --step 3", input: seven_peaks)
+      == refused("--step is above --limit (see --help)")
+  })
+}
+
+test "heights in dB are refused, with that hint" with scenarios {
+  with_tool(() => {
+    expect run_on("1,0,-12.5\n1,1,-18.2\n2,0,-20.7\n")
+      == refused("every peak is under the noise floor (heights have to be linear, not in dB)")
   })
 }
 
@@ -50,6 +64,15 @@ test "a column headed Spectrum is refused, and not fitted at one power" with sce
   input = "volts,order,height,Spectrum\n1.5,-1,290.9,a\n1.5,1,290.9,a\n2,-1,287.8,b\n2,1,287.8,b\n"
   with_tool(() => {
     expect calibrate("-", "--min-vpi 2 --want 0=0", input) == refused(
+      "write the labels' heading as `spectrum`, with no capitals and no spaces around it"
+    )
+  })
+}
+
+test "a no-break space after the heading spectrum is refused" with scenarios {
+  input = "volts,order,height,spectrum\u{a0}\n1,0,642.8,a\n1,1,170.9,a\n"
+  with_tool(() => {
+    expect calibrate("-", "", input) == refused(
       "write the labels' heading as `spectrum`, with no capitals and no spaces around it"
     )
   })
