@@ -44,20 +44,22 @@ fn share_near_line(first: F64, second: F64, bow: F64) -> Range {
   Range { low: least, high: min(max(low * low, high * high), 1.0) }
 }
 
-// Bounds an order's share at every depth between two that are `width` radians apart, given its
-// amplitudes at those two.
-pub fn share_between(first: F64, second: F64, width: F64) -> Range {
+// Bounds any order's share at every depth between two that are `width` radians apart, given its
+// amplitudes at those two. The slack is a small part of all the light, which is close enough for a
+// drive voltage or a forecast.
+pub fn loose_share_between(first: F64, second: F64, width: F64) -> Range {
   // The bow is at most width² / 8 times |J_n''|, which is at most 1/2.
   share_near_line(first, second, width * width / 16.0)
 }
 
-// Closer bounds, for a known order. A high order is far fainter than that bow at shallow depths,
-// but a fit can make up for any faintness with its total.
-pub fn order_share_between(order: Order, depths: Range, first: F64, second: F64) -> Range {
+// Bounds the same share more tightly, from its order and the two depths. A high order is far
+// fainter than the loose bound's slack at shallow depths. That only matters to the search, whose
+// fit can make up for any faintness with its total, and so couldn't rule those depths out.
+pub fn tight_share_between(order: Order, depths: Range, first: F64, second: F64) -> Range {
   // J_n only rises until the depth has passed n, so it stays between its two ends.
   if depths.high <= F64(order) { return share_near_line(first, second, 0.0) }
   width = depths.high - depths.low
-  if order <= 10 { return share_between(first, second, width) }
+  if order <= 10 { return loose_share_between(first, second, width) }
 
   // J_n'' is (J_(n-2) - 2 J_n + J_(n+2)) / 4, and by Landau's bound |J_n| is under 0.675 / ∛n. For
   // a low order, that gains too little to pay for the root.
@@ -72,9 +74,9 @@ pub fn share_over(order: Order, depths: Range) -> Range {
   width = (depths.high - depths.low) / F64(pieces)
   edges = List.filled_by(pieces + 1, edge => depths.low + width * F64(edge))
   amplitudes = Bessel.jn(List.filled(edges.size, order), edges)
-  var bounds = share_between(amplitudes[0], amplitudes[1], width)
+  var bounds = loose_share_between(amplitudes[0], amplitudes[1], width)
   for piece in 1..pieces {
-    bounds = bounds.union(share_between(amplitudes[piece], amplitudes[piece + 1], width))
+    bounds = bounds.union(loose_share_between(amplitudes[piece], amplitudes[piece + 1], width))
   }
 
   bounds

@@ -28,14 +28,14 @@ test "a share stays within its bounds between two depths" {
     for start in 0..60 {
       depths = List.filled_by(21, i => 0.2 * F64(start) + width * F64(i) / 20.0)
       ends = Bessel.jn([order, order], [depths[0], depths[20]])
-      bounds = share_between(ends[0], ends[1], width)
+      bounds = loose_share_between(ends[0], ends[1], width)
       expect shares(order, depths).all(share => bounds.low <= share <= bounds.high)
     }
   }
 }
 
-expect share_between(-0.5, -0.5, 0.0) == Range.at(0.25)
-expect share_between(-0.25, 0.5, 0.0) == Range { low: 0.0, high: 0.25 }
+expect loose_share_between(-0.5, -0.5, 0.0) == Range.at(0.25)
+expect loose_share_between(-0.25, 0.5, 0.0) == Range { low: 0.0, high: 0.25 }
 
 test "a range of depths that holds a null and a crest has both in its bounds" {
   bounds = share_over(1, Range { low: 1.0, high: 4.5 })
@@ -49,7 +49,7 @@ test "a known order's share stays within its bounds, up to its first crest and p
     depths = List.filled_by(21, i => F64(order + 2) * F64(start) / 40.0 + width * F64(i) / 20.0)
     ends = Bessel.jn([order, order], [depths[0], depths[20]])
     bounds =
-      order_share_between(order, Range { low: depths[0], high: depths[20] }, ends[0], ends[1])
+      tight_share_between(order, Range { low: depths[0], high: depths[20] }, ends[0], ends[1])
     expect shares(order, depths).all(share => bounds.low <= share <= bounds.high)
   }
 }

@@ -165,7 +165,12 @@ test "the calibrations cover just what a plain scan accepts" (plan: Plan, seed: 
 // A power from a quarter of the usual one to four times it.
 fn drifted(level: u8) -> F64 { F64(2).pow(F64(level) / 64.0 - 2.0) }
 
-test "they do so too when the power drifts" (plan: Plan, seed: u8, step: u8, levels: [u8; 3]) {
+test "with drifting power, the calibrations cover just what a plain scan accepts" (
+  plan: Plan,
+  seed: u8,
+  step: u8,
+  levels: [u8; 3],
+) {
   set_time_limit(120s)
   scans = List.filled_by(if plan is :one_spectrum { 1 } else { 3 }, i => {
     (power, volts) = (drifted(levels[i]), [2.0, 0.5, 1.1][i])
@@ -233,7 +238,10 @@ test "a strength that fits exactly is found, however close the voltages and a nu
   expect hunt.finds_the_truth()
 }
 
-test "it's found too when the power drifts between such pairs" (hunt: Hunt, level: u8) {
+test "with drifting power, an exact fit is found however close the voltages and a null are" (
+  hunt: Hunt,
+  level: u8,
+) {
   set_time_limit(120s)
   expect hunt.finds_the_truth([drifted(level), 1.0])
 }
@@ -535,6 +543,6 @@ test "an exact fit is found however little of the light its peaks have" (
   )
 }
 
-test "it's found too if no total is chosen for the fainter shares beside it" {
+test "an exact fit is found right beside shares that are too faint to choose a total" {
   expect finds_faint_fit([each(20, 50), each(300, 500)], each(1.01e-100, 1.5e-100))
 }

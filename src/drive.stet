@@ -44,7 +44,8 @@ fn least_misses(targets: [Target], depth_per_step: F64, settings: [Int]) -> List
   for target in targets {
     amplitudes = Bessel.jn(List.filled(depths.size, target.order), depths)
     for i, edit miss in least {
-      shares = bessel.share_between(amplitudes[i], amplitudes[i + 1], depths[i + 1] - depths[i])
+      shares =
+        bessel.loose_share_between(amplitudes[i], amplitudes[i + 1], depths[i + 1] - depths[i])
       miss = max(miss, max(shares.low - target.share, target.share - shares.high))
     }
   }

@@ -24,20 +24,23 @@ test "a peak that's seen where there can be no light is all misfit" {
   expect fit([20.0], [each(0.0, 1e-310)]) == Fit { total: 0.0, misfit: 100.0 }
 }
 
-data Trial { height: u8, share: u8, slack: u8 }
+// A reading, its share of the light, and how far to widen that share into a range.
+data DrawnPeak { height: u8, share: u8, slack: u8 }
 
-test "no total beats the best one, and no share in a range beats the range" (trials: List<Trial>) {
-  measured = measure([40.0] + trials.map(trial => F64(trial.height)))
-  shares = [Range.at(0.3)] + trials.map(trial => Range.at(F64(trial.share) / 255.0))
+test "no total beats the best one, and no share in a range beats the range" (
+  drawn: List<DrawnPeak>,
+) {
+  measured = measure([40.0] + drawn.map(peak => F64(peak.height)))
+  shares = [Range.at(0.3)] + drawn.map(peak => Range.at(F64(peak.share) / 255.0))
   found = best(measured, noise, shares)
   for factor in [0.0, 0.5, 0.999, 1.001, 2.0] {
     expect found.misfit <= with_total(measured, noise, shares, found.total * factor) + 1e-9
   }
 
   var widened = copy shares
-  for i, trial in trials {
-    widened[i + 1].low /= 1.0 + F64(trial.slack % 16)
-    widened[i + 1].high += F64(trial.slack / 16) / 100.0
+  for i, peak in drawn {
+    widened[i + 1].low /= 1.0 + F64(peak.slack % 16)
+    widened[i + 1].high += F64(peak.slack / 16) / 100.0
   }
 
   expect best(measured, noise, widened).misfit <= found.misfit + 1e-9

@@ -210,7 +210,7 @@ fn sweep(measured: Measurements, searched: Range, stretch: Stretch) -> Sweep {
       cell = Range { low: left.strength, high: strength }
       shares = List.filled_by(current.size, i => {
         peak = measured.peaks[i]
-        bessel.order_share_between(
+        bessel.tight_share_between(
           peak.order.abs(),
           cell.times(peak.volts),
           previous[i],

@@ -54,7 +54,7 @@ fn Outline.forecast(self, volts: F64, amplitudes: [F64], noise: Noise) -> Foreca
   var heights = Range.at(expected)
   for i in 0..4 {
     depth_apart = (@strengths[i + 1] - @strengths[i]) * volts
-    shares = bessel.share_between(amplitudes[i], amplitudes[i + 1], depth_apart)
+    shares = bessel.loose_share_between(amplitudes[i], amplitudes[i + 1], depth_apart)
     totals = @totals[i].union(@totals[i + 1])
     heights = heights.union(Range { low: totals.low * shares.low, high: totals.high * shares.high })
   }

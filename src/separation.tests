@@ -157,7 +157,7 @@ test "a forecast holds what any fit in its rival's range predicts" (survey: Surv
   check_forecasts(survey.measure())
 }
 
-test "it does so too where the greatest total lies between two samples" {
+test "a forecast holds its rival's predictions where the greatest total lies between two samples" {
   check_forecasts(Survey { strength: 8, order: 0, seed: 10 }.measure())
 }
 
@@ -224,7 +224,7 @@ fn plain_heights(rival: Calibration, total: F64, volts: F64, order: Order) -> [F
   amplitudes = Bessel.jn(List.filled(5, order), depths)
   var least = F64.infinity(), most = 3.0
   for i in 0..4 {
-    shares = bessel.share_between(amplitudes[i], amplitudes[i + 1], depths[i + 1] - depths[i])
+    shares = bessel.loose_share_between(amplitudes[i], amplitudes[i + 1], depths[i + 1] - depths[i])
     least = min(least, total * shares.low)
     most = max(most, total * shares.high)
   }
