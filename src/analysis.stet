@@ -19,6 +19,7 @@ pub data Analysis {
   rivals: List<Calibration>,
   worst: WorstPeak?,  // By the first rival, or none unless the fit is poor.
   proposal: Proposal?,
+  wanted: Division,
   drives: List<Recommendation>,  // One for each rival, or none if no division is wanted.
   verdict: Verdict?,             // None if no division is wanted.
 }
@@ -51,6 +52,8 @@ fn highest_to_add(request: Request, rivals: [Calibration]) -> F64 {
 }
 
 pub fn analyze(measured: Measurements, request: Request) -> Analysis {
+  claim if succeeds { identical(result.wanted, request.wanted) }
+
   // No recommended voltage is above the limit or between the generator's steps.
   claim if succeeds {
     every advice in result.drives { request.generator.allows(advice.volts) }
@@ -138,5 +141,5 @@ pub fn analyze(measured: Measurements, request: Request) -> Analysis {
     verdict = drive.verdict(drives, is_poor_fit)
   }
 
-  Analysis { searched, rivals, worst, proposal, drives, verdict }
+  Analysis { searched, rivals, worst, proposal, wanted: request.wanted, drives, verdict }
 }

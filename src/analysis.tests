@@ -4,7 +4,7 @@ import ./generator { Volts }
 
 fn vpi_between(min_vpi: Magnitude?, max_vpi: Magnitude?) -> Request {
   generator = Generator { step: 0.01, limit: 5 }
-  Request { generator, wanted: Division { targets: [], tolerance: 0.01 }, min_vpi, max_vpi }
+  Request { generator, wanted: Division { targets: [], tolerance_points: 1.0 }, min_vpi, max_vpi }
 }
 
 test "a search may go to 10,000 radians at the top voltage, and no deeper" {

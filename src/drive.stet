@@ -10,9 +10,14 @@ const block_size = 64
 // Misses that differ by no more than this are alike, so that rounding doesn't make a dip.
 const rounding = 1e-12
 
-// Shares and the tolerance are fractions of all the light.
+// A share is a fraction of all the light.
 pub data Target { order: Order, share: F64 }
-pub data Division { targets: List<Target>, tolerance: F64 }
+
+// The tolerance is kept in percentage points, as it was given. The report changes at exactly 0.1,
+// and dividing by 100 would make the number just under that equal to it.
+pub data Division { targets: List<Target>, tolerance_points: F64 }
+
+pub fn Division.tolerance_share(self) -> F64 { @tolerance_points / 100.0 }
 
 // A target's share by the calibration's best fit, and over all of its range.
 pub data Outcome { target: Target, share: F64, span: Range }
@@ -136,7 +141,7 @@ fn best_steps(division: Division, depth_per_step: F64, last_step: Int) -> Int {
 
   targets = division.targets
   last = (max_depth / depth_per_step).to_int_clamped(0, last_step)
-  if first_within(targets, depth_per_step, division.tolerance, 0, last) is some(first) {
+  if first_within(targets, depth_per_step, division.tolerance_share(), 0, last) is some(first) {
     return next_dip(targets, depth_per_step, first, last).steps
   }
 
@@ -149,21 +154,21 @@ fn best_steps(division: Division, depth_per_step: F64, last_step: Int) -> Int {
 }
 
 fn Division.accepts(self, target: Target, share: F64) -> Bool {
-  (share - target.share).abs() <= @tolerance
+  (share - target.share).abs() <= @tolerance_share()
 }
 
 // Whether the advice gives each wanted peak a share within the tolerance, by the best fit.
 pub spec fn Division.is_met(self, advice: Recommendation) -> Bool {
   advice.outcomes.size == @targets.size and every i, target in @targets {
-    -@tolerance <= advice.outcomes[i].share - target.share <= @tolerance
+    -@tolerance_share() <= advice.outcomes[i].share - target.share <= @tolerance_share()
   }
 }
 
 // Whether it does so at both ends of each share's span.
 pub spec fn Division.is_met_throughout(self, advice: Recommendation) -> Bool {
   advice.outcomes.size == @targets.size and every i, target in @targets {
-    -@tolerance <= advice.outcomes[i].span.low - target.share <= @tolerance
-      and -@tolerance <= advice.outcomes[i].span.high - target.share <= @tolerance
+    -@tolerance_share() <= advice.outcomes[i].span.low - target.share <= @tolerance_share()
+      and -@tolerance_share() <= advice.outcomes[i].span.high - target.share <= @tolerance_share()
   }
 }
 

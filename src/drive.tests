@@ -9,8 +9,8 @@ fn calibrated(uncertainty: F64 = 0.0) -> Calibration {
   }
 }
 
-fn want(order: Order, share: F64, tolerance: F64 = 0.01) -> Division {
-  Division { targets: [Target { order, share }], tolerance }
+fn want(order: Order, share: F64, tolerance_points: F64 = 1.0) -> Division {
+  Division { targets: [Target { order, share }], tolerance_points }
 }
 
 const wide = Range { low: 0.01, high: 10.0 }  // A search that cuts off none of these ranges.
@@ -24,14 +24,14 @@ test "the carrier is suppressed at its first null, to the nearest step" {
 
 test "the carrier and first sidebands are made equal" {
   targets = [Target { order: 0, share: 0.3002 }, Target { order: 1, share: 0.3002 }]
-  advice = recommend(calibrated(), wide, Division { targets, tolerance: 0.01 }, fine)
+  advice = recommend(calibrated(), wide, Division { targets, tolerance_points: 1.0 }, fine)
   expect advice.volts == 1.435 and advice.is_reached and advice.is_certain
 }
 
 test "a later null is used only if the steps miss the first" {
   coarse = Generator { step: 0.5, limit: 6 }
   expect recommend(calibrated(), wide, want(0, 0.0), coarse).volts == 2.5
-  expect recommend(calibrated(), wide, want(0, 0.0, tolerance: 0.001), coarse).volts == 5.5
+  expect recommend(calibrated(), wide, want(0, 0.0, tolerance_points: 0.1), coarse).volts == 5.5
 }
 
 test "a division that can't be had gets the closest setting, marked as missed" {
@@ -96,7 +96,7 @@ test "the setting is as good as trying every step" (
   every_step = List.filled_by(generator.last_step() + 1, steps => steps)
   missed = misses(targets, F64(generator.step), every_step)
   least = missed.min_by(miss => miss) else panic("0 V is a setting")
-  advice = recommend(calibrated(), wide, Division { targets, tolerance: 0.01 }, generator)
+  advice = recommend(calibrated(), wide, Division { targets, tolerance_points: 1.0 }, generator)
   expect advice.is_reached == (least <= 0.01)
   if not advice.is_reached {
     expect missed[advice.volts.units / generator.step.units] < least + 1e-9
@@ -141,7 +141,7 @@ test "the setting is the lowest dip within the tolerance" (
 
   closest = dips.min_by(steps => missed[steps]) else panic("some setting is the closest")
   expected = dips.first_where(steps => missed[steps] <= 0.01) else closest
-  expect recommend(rival, wide, Division { targets, tolerance: 0.01 }, generator).volts
+  expect recommend(rival, wide, Division { targets, tolerance_points: 1.0 }, generator).volts
     == generator.step * expected
 }
 
@@ -156,14 +156,15 @@ test "no step that gives the division is passed over, however tight the toleranc
   set_time_limit(120s)
   (order, turn) = turns[wish.turn % turns.size]
   generator = Generator { step: Volts.units((Int(wish.step) + 50) * 20_000), limit: 6 }
-  tolerance = if wish.places % 8 == 0 { 0.0 } else { F64(10).powi(-2 - Int(wish.places % 8)) }
+  tolerance_points = if wish.places % 8 == 0 { 0.0 } else { F64(10).powi(-Int(wish.places % 8)) }
+  tolerance = tolerance_points / 100.0
   every_step = List.filled_by(generator.last_step() + 1, steps => steps)
   for place in -6..=6 {
     orders: List<Order> = if wish.has_second { [order, 8] } else { [order] }
     depth = turn + F64(place) * 0.0031
     targets = orders.map(n => Target { order: n, share: plain_jn(n, depth).powi(2) })
     missed = misses(targets, F64(generator.step), every_step)
-    advice = recommend(calibrated(), wide, Division { targets, tolerance }, generator)
+    advice = recommend(calibrated(), wide, Division { targets, tolerance_points }, generator)
     chosen = advice.volts.units / generator.step.units
     if missed.find_where(miss => miss <= tolerance) is some(first) {
       expect advice.is_reached and missed[first..chosen + 1].all(miss => miss <= tolerance)
@@ -177,27 +178,24 @@ test "a division is only certain if every strength in the range gives it" (
   modulator: Modulator,
   first: Wish,
   second: Wish,
-  tolerance: u8,
+  tenths: u8,
 ) {
   rival = modulator.calibration()
   division = Division {
     targets: [first.target(), second.target()],
-    tolerance: F64(tolerance) / 1000.0,
+    tolerance_points: F64(tenths) / 10.0,
   }
 
+  tolerance = division.tolerance_points / 100.0
   advice = recommend(rival, wide, division, Generator { step: 0.01, limit: 4 })
   expect advice.is_reached
-    == (plain_miss(division.targets, rival.best.strength * F64(advice.volts)) <= division.tolerance)
+    == (plain_miss(division.targets, rival.best.strength * F64(advice.volts)) <= tolerance)
 
   Range { low, high } = rival.strengths.times(F64(advice.volts))
   misses_across =
     List.filled_by(201, i => plain_miss(division.targets, low + (high - low) * F64(i) / 200.0))
   worst = misses_across.max() else panic("there are 201")
-  if advice.is_certain {
-    expect worst <= division.tolerance
-  } else {
-    expect worst > division.tolerance - 1e-4
-  }
+  if advice.is_certain { expect worst <= tolerance } else { expect worst > tolerance - 1e-4 }
 }
 
 fn met(volts: Volts) -> Recommendation {

@@ -71,7 +71,8 @@ fn request(options: Options) -> Request {
   claim result.generator.limit == options.limit and result.generator.step == options.step
 
   // So are the division and the range of Vpi.
-  claim result.wanted.tolerance == options.tolerance / 100.0
+  claim result.wanted.tolerance_points == options.tolerance
+  claim result.wanted.tolerance_share() == options.tolerance / 100.0
   claim result.wanted.targets.size == options.want.size
   claim every i, (order, percent) in options.want {
     result.wanted.targets[i] == Target { order: order.abs(), share: percent / 100.0 }
@@ -83,7 +84,7 @@ fn request(options: Options) -> Request {
     options.want.map(((order, percent)) => Target { order: order.abs(), share: percent / 100.0 })
   Request {
     generator: Generator { step: options.step, limit: options.limit },
-    wanted: Division { targets, tolerance: options.tolerance / 100.0 },
+    wanted: Division { targets, tolerance_points: options.tolerance },
     min_vpi: options.min_vpi,
     max_vpi: options.max_vpi,
   }
@@ -100,14 +101,14 @@ fn run(options: Options) -> u8 {
   // What's printed is the report of that analysis, and the exit code says if its fit was poor.
   claim if succeeds {
     any analysis.analyze(analyzed, _) returned analysis {
-      io.printed() == report.text(analyzed, analysis, options.tolerance).bytes
+      io.printed() == report.text(analyzed, analysis).bytes
         and result == if analysis.is_poor_fit() { 1 } else { 0 }
     }
   }
 
   measured = read_peaks(options)
   found = analysis.analyze(measured, request(options)) catch e { fail refusal(e.message) }
-  io.write_stdout(report.text(measured, found, options.tolerance)) catch e {
+  io.write_stdout(report.text(measured, found)) catch e {
     fail Failure { exit_code: lost_output, message: "the report is incomplete: {e}" }
   }
 

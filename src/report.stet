@@ -4,7 +4,7 @@ import unicode
 import ./analysis { Analysis }
 import ./bessel { Order }
 import ./calibration { Calibration, invert }
-import ./drive { Recommendation, Verdict }
+import ./drive { Division, Recommendation, Verdict }
 import ./figures { significant }
 import ./generator { Volts }
 import ./misfit { Fit }
@@ -200,19 +200,21 @@ fn next_measurement(proposal: Proposal, floor: F64) -> Text {
 }
 
 // Three figures could make a share that misses a fine tolerance look just like the wanted one.
-fn percent(share: F64, tolerance_points: F64) -> Text {
-  digits = if tolerance_points < 0.1 { 6 } else { 3 }
-  "{significant(share * 100.0, digits)}%"
+fn percent_digits(wanted: Division) -> Int {
+  if wanted.tolerance_points < 0.1 { 6 } else { 3 }
 }
 
-fn drive_rows(index: Int, advice: Recommendation, tolerance_points: F64) -> List<List<Text>> {
+fn percent(share: F64, digits: Int) -> Text { "{significant(share * 100.0, digits)}%" }
+
+fn drive_rows(index: Int, advice: Recommendation, wanted: Division) -> List<List<Text>> {
+  digits = percent_digits(wanted)
   advice.outcomes.map(outcome => [
     "{index + 1}",
     exact(advice.volts),
     "{outcome.target.order}",
-    percent(outcome.target.share, tolerance_points),
-    percent(outcome.share, tolerance_points),
-    "{percent(outcome.span.low, tolerance_points)} to {percent(outcome.span.high, tolerance_points)}",
+    percent(outcome.target.share, digits),
+    percent(outcome.share, digits),
+    "{percent(outcome.span.low, digits)} to {percent(outcome.span.high, digits)}",
     if not advice.is_reached { "missed" } else if advice.is_certain { "met" } else { "uncertain" },
   ])
 }
@@ -229,16 +231,16 @@ fn drive_verdict(verdict: Verdict) -> Text {
   }
 }
 
-fn drive_settings(drives: [Recommendation], verdict: Verdict, tolerance_points: F64) -> Text {
+fn drive_settings(analysis: Analysis, verdict: Verdict) -> Text {
   claim result.contains(drive_verdict(verdict))
 
   var rows = List<List<Text>>()
-  for index, advice in drives { rows.append(drive_rows(index, advice, tolerance_points)) }
+  for index, advice in analysis.drives { rows.append(drive_rows(index, advice, analysis.wanted)) }
   settings = columns(["#", "drive", "order", "wanted", "expected", "range", "division"], rows)
   "For the wanted division of light:\n{settings}{drive_verdict(verdict)}\n"
 }
 
-pub fn text(measured: Measurements, analysis: Analysis, tolerance_points: F64) -> Text {
+pub fn text(measured: Measurements, analysis: Analysis) -> Text {
   claim result.contains(calibrations(analysis, measured.is_labeled))
   claim if measured.left_out.size > 0 { result.contains(left_out_line(measured.left_out)) }
   claim if measured.is_labeled {
@@ -255,9 +257,7 @@ pub fn text(measured: Measurements, analysis: Analysis, tolerance_points: F64) -
     result.contains(next_measurement(next, measured.noise.floor))
   }
 
-  claim if analysis.verdict is some(verdict) {
-    result.ends_with(drive_settings(analysis.drives, verdict, tolerance_points))
-  }
+  claim if analysis.verdict is some(verdict) { result.ends_with(drive_settings(analysis, verdict)) }
 
   var sections: List<Text> = [summary(measured, analysis)]
   if analysis.worst is some(worst) { sections.push(poor_fit_warning + worst_peak_line(worst)) }
@@ -267,9 +267,7 @@ pub fn text(measured: Measurements, analysis: Analysis, tolerance_points: F64) -
   }
 
   if analysis.proposal is some(next) { sections.push(next_measurement(next, measured.noise.floor)) }
-  if analysis.verdict is some(verdict) {
-    sections.push(drive_settings(analysis.drives, verdict, tolerance_points))
-  }
+  if analysis.verdict is some(verdict) { sections.push(drive_settings(analysis, verdict)) }
 
   sections.join("\n")
 }

@@ -60,6 +60,7 @@ fn cautions(doubtful: Calibration) -> List<Text> {
     rivals: [rival(5.0, 5.1), doubtful],
     worst: none,
     proposal: none,
+    wanted: Division { targets: [], tolerance_points: 1.0 },
     drives: [],
     verdict: none,
   }
