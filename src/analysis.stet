@@ -3,7 +3,8 @@ import ./bessel { Range, max_depth }
 import ./calibration { Calibration, invert }
 import ./drive { Division, Recommendation, Verdict }
 import ./generator { Generator }
-import ./peaks { Magnitude, Measurements }
+import ./noise { Magnitude }
+import ./peaks { Measurements }
 import ./separation { Proposal }
 import ./worst_peak { WorstPeak }
 

@@ -3,7 +3,8 @@ import math { pi }
 import random
 import ./bessel { Order }
 import ./misfit { Fit }
-import ./peaks { Group, Measurements, Noise, Peak }
+import ./noise { Height, Noise }
+import ./peaks { Group, Measurements, Peak, SignedOrder }
 import ./search { Trial }
 
 pub const usual_noise = Noise { floor: 3.0, background: 1.0, scatter: 0.02 }
@@ -70,4 +71,9 @@ pub fn Bench.measure_drifting(self, scans: [Scan]) -> Measurements {
 // A trial of one spectrum.
 pub fn made_up_trial(strength: F64, total: F64, misfit: F64) -> Trial {
   Trial { strength, fits: [Fit { total, misfit }], misfit }
+}
+
+// A peak as it's read with the usual floor.
+pub fn peak(volts: F64, order: SignedOrder, height: Height) -> Peak {
+  Peak { volts, order, reading: usual_noise.reading(height) }
 }

@@ -1,7 +1,8 @@
 import random
 import ./bench { Bench, Scan, made_up_trial, usual_noise }
 import ./bessel { Bessel, Order }
-import ./peaks { Noise }
+import ./noise { Noise }
+import ./peaks
 
 const searched = Range { low: 0.01, high: 8.0 }
 const first_null = 2.404825557695773  // of the carrier, in radians

@@ -5,7 +5,8 @@ import system
 import ./analysis { Request }
 import ./drive { Division, Target }
 import ./generator { Generator, PositiveVolts }
-import ./peaks { Magnitude, Noise, SignedOrder }
+import ./noise { Magnitude, Noise }
+import ./peaks { SignedOrder }
 import ./report
 
 type Percent = F64 where 0.0 <= it <= 100.0, "has to be a percentage from 0 to 100"

@@ -3,7 +3,8 @@
 // Each peak's share is given as a range. A range of one value gives the misfit of one modulator
 // strength. Ranges that cover an interval of strengths give a misfit that none of them can beat.
 import ./bessel { Range }
-import ./peaks { Measurements, Noise, Peak, Reading }
+import ./noise { Noise, Reading }
+import ./peaks { Measurements, Peak }
 
 // No total height is chosen to suit a share smaller than this, since it could overflow.
 const faintest_share = 1e-100

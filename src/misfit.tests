@@ -1,13 +1,13 @@
 import ./peaks { Peak }
 
-const noise = Noise { floor: 10.0, background: 2.0, scatter: 0.0 }
+const flat_noise = Noise { floor: 10.0, background: 2.0, scatter: 0.0 }
 
 fn measure(heights: [F64]) -> List<Peak> {
-  heights.map(height => Peak { volts: 1.0, order: 0, reading: noise.reading(height) })
+  heights.map(height => Peak { volts: 1.0, order: 0, reading: flat_noise.reading(height) })
 }
 
 fn fit(heights: [F64], shares: [F64]) -> Fit {
-  best(measure(heights), noise, shares.map(share => Range.at(share)))
+  best(measure(heights), flat_noise, shares.map(share => Range.at(share)))
 }
 
 expect fit([50.0, 25.0], [0.5, 0.25]) == Fit { total: 100.0, misfit: 0.0 }
@@ -32,9 +32,9 @@ test "no total beats the best one, and no share in a range beats the range" (
 ) {
   measured = measure([40.0] + drawn.map(peak => F64(peak.height)))
   shares = [Range.at(0.3)] + drawn.map(peak => Range.at(F64(peak.share) / 255.0))
-  found = best(measured, noise, shares)
+  found = best(measured, flat_noise, shares)
   for factor in [0.0, 0.5, 0.999, 1.001, 2.0] {
-    expect found.misfit <= with_total(measured, noise, shares, found.total * factor) + 1e-9
+    expect found.misfit <= with_total(measured, flat_noise, shares, found.total * factor) + 1e-9
   }
 
   var widened = copy shares
@@ -43,17 +43,17 @@ test "no total beats the best one, and no share in a range beats the range" (
     widened[i + 1].high += F64(peak.slack / 16) / 100.0
   }
 
-  expect best(measured, noise, widened).misfit <= found.misfit + 1e-9
+  expect best(measured, flat_noise, widened).misfit <= found.misfit + 1e-9
 }
 
 test "one peak pins the total to three standard deviations" {
-  totals = totals_within(measure([50.0]), noise, [Range.at(0.5)], 9.0)
+  totals = totals_within(measure([50.0]), flat_noise, [Range.at(0.5)], 9.0)
   expect totals.low.is_near(88.0, 1e-9) and totals.high.is_near(112.0, 1e-9)
-  expect totals_within(measure([50.0]), noise, [Range.at(0.0)], 1e6) == Range.at(0.0)
+  expect totals_within(measure([50.0]), flat_noise, [Range.at(0.0)], 1e6) == Range.at(0.0)
 }
 
 test "a range of shares is a bound, even beside shares too faint to choose a total" {
   shares: List<Range> = [Range { low: 1e-101, high: 1e-99 }, Range { low: 4e-101, high: 6e-101 }]
   expect fit([200.0, 100.0], [1e-100, 5e-101]).misfit < 1e-9
-  expect best(measure([200.0, 100.0]), noise, shares).misfit < 1e-9
+  expect best(measure([200.0, 100.0]), flat_noise, shares).misfit < 1e-9
 }

@@ -3,49 +3,14 @@ import csv
 import format
 import unicode
 import ./bessel { max_order }
-import ./figures
+import ./noise { Height, Noise, Reading }
+import ./screening { dark_limit_of, is_informative, says_nothing }
 
-// These ranges take any unit, and keep the fit's squares and ratios finite.
-pub type Magnitude = F64 where 1e-30 <= it <= 1e30, "has to be from 1e-30 to 1e30"
-pub type Height = F64 where -1e30 <= it <= 1e30, "has to be from -1e30 to 1e30"
 type Drive = F64 where it == 0.0 or 1e-30 <= it <= 1e30, "has to be 0, or from 1e-30 to 1e30"
 pub type SignedOrder = Int where -max_order <= it <= max_order, "has to be from -10000 to 10000"
 
-pub data Noise {
-  floor: Magnitude,
-  background: F64,  // The standard deviation of any height, in the heights' unit.
-  scatter: F64,     // A further standard deviation, as a fraction of the height.
-}
-
-// No height is trusted beyond this fraction of itself, or the fit's own rounding would look like
-// thousands of rival calibrations.
-const least_scatter = 1e-9
-
-pub fn Noise.deviation(self, height: F64) -> F64 {
-  relative = @scatter * height
-  max((@background * @background + relative * relative).sqrt(), least_scatter * height)
-}
-
-// The floor plus three times the noise. A spectrum whose heights are all below this is dark: noise
-// alone could have lifted them over the floor.
-fn Noise.dark_limit(self) -> F64 {
-  sum = @background.mul_add(3.0, @floor)
-
-  // As floats, 0.3 + 3 × 0.1 is over 0.6, and yet a height of 0.6 has to reach it.
-  min(sum, figures.significant(sum, 15).to_float() else panic("a printed number can be read"))
-}
-
-// A peak under the floor keeps no height, so the fit can't come to depend on one.
-pub type Reading = seen(Height) | under_floor
-
 // Orders n and -n are equally tall, so the sign only serves to name the peak.
 pub data Peak { volts: F64, order: SignedOrder, reading: Reading }
-
-pub fn Noise.reading(self, height: Height) -> Reading {
-  claim if height < @floor { result is :under_floor } else { result == :seen(height) }
-
-  if height < @floor { :under_floor } else { :seen(height) }
-}
 
 // The peaks from `start` up to `end`, which were measured at one power.
 pub data Spectrum { label: Text, start: Size, end: Size }
@@ -90,25 +55,6 @@ pub fn Measurements.new(take peaks: List<Peak>, noise: Noise) -> Measurements {
   Measurements { peaks, spectra: [whole], is_labeled: false, left_out: [], noise, top_volts }
 }
 
-spec fn is_informative(peaks: [Peak], dark_limit: F64) -> Bool {
-  (any peak in peaks { peak.reading is :seen(height) and height >= dark_limit })
-    and (any peak in peaks { peak.volts != 0.0 })
-    and any peak in peaks {
-      any other in peaks {
-        peak.volts != other.volts or peak.order.abs() != other.order.abs()
-      }
-    }
-}
-
-// Whether these peaks may be just noise, or at an unknown power would fit every Vpi alike.
-fn says_nothing(peaks: [Peak], dark_limit: F64) -> Bool {
-  claim result != is_informative(peaks, dark_limit)
-
-  not peaks.any(peak => peak.reading is :seen(height) and height >= dark_limit)
-    or peaks.all(peak => peak.volts == 0.0)
-    or peaks.all(peak => peak.volts == peaks[0].volts and peak.order.abs() == peaks[0].order.abs())
-}
-
 // All of the peaks that have one label.
 pub data Group { label: Text, peaks: List<Peak> }
 
@@ -127,15 +73,15 @@ spec fn uninformative_labels(groups: [Group], dark_limit: F64) -> [Text] {
 }
 
 pub fn Measurements.labeled(groups: [Group], noise: Noise) -> Measurements {
-  claim succeeds == any group in groups { is_informative(group.peaks, noise.dark_limit()) }
+  claim succeeds == any group in groups { is_informative(group.peaks, dark_limit_of(noise)) }
 
   // Of a spectrum that's left out, only the label remains.
   claim if succeeds {
-    result.left_out == uninformative_labels(groups, noise.dark_limit())
+    result.left_out == uninformative_labels(groups, dark_limit_of(noise))
   }
 
   claim if succeeds {
-    are_kept(groups, result.spectra, result.peaks, noise.dark_limit())
+    are_kept(groups, result.spectra, result.peaks, dark_limit_of(noise))
   }
 
   claim if succeeds {
@@ -144,7 +90,7 @@ pub fn Measurements.labeled(groups: [Group], noise: Noise) -> Measurements {
 
   claim if succeeds { result.is_labeled and identical(result.noise, noise) }
 
-  dark_limit = noise.dark_limit()
+  dark_limit = dark_limit_of(noise)
   var peaks = List<Peak>(), spectra = List<Spectrum>(), left_out = List<Text>()
   for at, group in groups {
     invariant left_out == uninformative_labels(groups[..at], dark_limit)

@@ -1,4 +1,4 @@
-import ./bench { usual_noise }
+import ./bench { peak, usual_noise }
 
 fn parse_rows(rows: Str) -> Measurements { parse("volts,order,height\n{rows}", usual_noise) }
 
@@ -35,36 +35,6 @@ test "a bad cell is refused with its line" {
 expect parse_rows("") fails Unusable.no_peaks
 expect parse_rows("1,0,-20\n2,0,-35\n") fails Unusable.nothing_seen
 expect parse_rows("0,0,100\n0,1,0\n") fails Unusable.never_driven
-
-expect Noise { floor: 9.0, background: 3.0, scatter: 0.25 }.deviation(16.0) == 5.0
-
-fn peak(volts: F64, order: SignedOrder, height: Height) -> Peak {
-  Peak { volts, order, reading: usual_noise.reading(height) }
-}
-
-test says_nothing {
-  [peak(1.0, 0, 2.9), peak(2.0, 1, 0.0)], 6.0                       => true
-  [peak(0.0, 0, 90.0), peak(0.0, 1, 5.0)], 6.0                      => true
-  [peak(1.0, 1, 90.0), peak(1.0, 1, 0.0)], 6.0                      => true
-  [peak(1.0, 1, 90.0), peak(1.0, -1, 80.0)], 6.0                    => true
-  [peak(1.0, 0, 90.0)], 6.0                                         => true
-  [peak(1.0, 0, 0.0), peak(1.0, 1, 3.0)], 6.0                       => true
-  [peak(1.0, 0, 5.9), peak(1.0, 1, 5.9)], 6.0                       => true
-  [peak(1.0, 0, 0.0), peak(1.0, 1, 6.0)], 6.0                       => false
-  [peak(0.0, 0, 90.0), peak(1.0, 0, 0.0)], 6.0                      => false
-  [peak(1.0, 1, 90.0), peak(1.0, 1, 80.0), peak(2.0, 1, 70.0)], 6.0 => false
-}
-
-test "a height that equals the dark limit reaches it, however the sum is rounded" {
-  (floor, background, height) = each(
-    (3.0, 1.0, 6.0),
-    (0.3, 0.1, 0.6),
-    (0.1, 0.2, 0.7),
-    (3e-9, 1e-9, 6e-9),
-    (1.0 / 3.0, 1.0 / 3.0 / 3.0, 2.0 / 3.0),
-  )
-  expect Noise { floor, background, scatter: 0.5 }.dark_limit() == height
-}
 
 const lone = Group { label: "lone", peaks: [peak(9.0, 0, 50.0)] }
 

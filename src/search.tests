@@ -1,5 +1,6 @@
 import ./bench { Bench, Scan, made_up_trial }
-import ./peaks { Noise, Peak }
+import ./noise { Noise }
+import ./peaks { Peak }
 
 const searched = Range { low: 0.01, high: 10.0 }
 

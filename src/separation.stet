@@ -3,7 +3,8 @@
 import ./bessel { Bessel, Order, Range }
 import ./calibration { Calibration, Findings }
 import ./generator { Generator, Volts }
-import ./peaks { Measurements, Noise }
+import ./noise { Noise }
+import ./peaks { Measurements }
 import ./search
 
 // A forecast allows this many standard deviations of noise on each side. So a reading in the middle

@@ -1,5 +1,6 @@
 import ./bench { Bench, usual_noise }
-import ./peaks { Noise }
+import ./noise { Noise }
+import ./peaks
 
 // The worst of these rows, by a Vpi of 3.4 V.
 fn worst_of(rows: Str, noise: Noise = usual_noise) -> WorstPeak {
