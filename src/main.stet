@@ -7,6 +7,7 @@ import ./drive { Division, Target }
 import ./generator { Generator, PositiveVolts }
 import ./noise { Magnitude, Noise }
 import ./peaks { SignedOrder }
+import ./peaks_file
 import ./report
 
 type Percent = F64 where 0.0 <= it <= 100.0, "has to be a percentage from 0 to 100"
@@ -64,7 +65,7 @@ fn read_peaks(options: Options) -> peaks.Measurements {
     scatter: options.scatter / 100.0,
   }
 
-  peaks.parse(text, noise) catch e { fail refusal("{e}") }
+  peaks_file.parse(text, noise) catch e { fail refusal("{e}") }
 }
 
 fn request(options: Options) -> Request {

@@ -1,12 +1,8 @@
-// The measured peaks, and how they're read from CSV.
-import csv
-import format
-import unicode
+// The measured peaks, and the spectra that they belong to.
 import ./bessel { max_order }
-import ./noise { Height, Noise, Reading }
+import ./noise { Noise, Reading }
 import ./screening { dark_limit_of, is_informative, says_nothing }
 
-type Drive = F64 where it == 0.0 or 1e-30 <= it <= 1e30, "has to be 0, or from 1e-30 to 1e30"
 pub type SignedOrder = Int where -max_order <= it <= max_order, "has to be from -10000 to 10000"
 
 // Orders n and -n are equally tall, so the sign only serves to name the peak.
@@ -40,7 +36,6 @@ pub table Unusable | message: LogLine {
   nothing_seen     | "every peak is under the noise floor (heights have to be linear, not in dB)"
   never_driven     | "every peak was measured at 0 V, which says nothing about the modulator"
   no_spectrum_left | "no spectrum says anything about Vpi: each needs a height of at least the floor plus three times --noise, a peak above 0 V, and two different orders or voltages"
-  inexact_heading  | "write the labels' heading as `spectrum`, with no capitals and no spaces around it"
 }
 
 pub Unusable is Shown {
@@ -110,94 +105,3 @@ pub fn Measurements.labeled(groups: [Group], noise: Noise) -> Measurements {
 }
 
 pub fn Measurements.seen_count(self) -> Int { @peaks.count(peak => peak.reading is :seen(_)) }
-
-data Row { volts: Drive, order: SignedOrder, height: Height }
-Row is csv.Csv
-
-fn read_rows(text: Str) -> List<Row> {
-  csv.decode<Row>(text, ',', csv.RecordOptions { trim_cells: true })
-}
-
-spec fn Peak.is_from(self, row: Row, floor: F64) -> Bool {
-  @volts == row.volts and @order == row.order and match @reading {
-    :under_floor => row.height < floor
-    :seen(height) => height == row.height and height >= floor
-  }
-}
-
-fn Row.peak(self, noise: Noise) -> Peak {
-  Peak { volts: @volts, order: @order, reading: noise.reading(@height) }
-}
-
-type Label = Text
-  where not it.is_blank() and not it.has_controls(), "can't be blank or have a control character"
-
-data LabeledRow { row: format.Flat<Row>, spectrum: Label }
-LabeledRow is csv.Csv
-
-fn read_labeled_rows(text: Str) -> List<LabeledRow> {
-  csv.decode<LabeledRow>(text, ',', csv.RecordOptions { trim_cells: true })
-}
-
-fn LabeledRow.label(self) -> Text { unicode.trim(@spectrum) }
-
-// Whether each label has a group, whose peaks are from just the rows with that label.
-spec fn are_from(groups: [Group], rows: [LabeledRow], floor: F64) -> Bool {
-  (every row in rows {
-    any group in groups { group.label == row.label() }
-  })
-    and every group in groups {
-      own = rows.filter(row => row.label() == group.label)
-      group.peaks.size == own.size
-        and every i, peak in group.peaks { peak.is_from(own[i].row.value, floor) }
-    }
-}
-
-fn group_rows(rows: [LabeledRow], noise: Noise) -> List<Group> {
-  claim are_from(result, rows, noise.floor)
-
-  rows.group_by(row => row.label()).map((label, own) => {
-    Group { label, peaks: own.map(labeled => labeled.row.value.peak(noise)) }
-  })
-}
-
-// An optional field wouldn't tell a missing column from a blank label.
-fn has_spectrum_column(text: Str) -> Bool {
-  headings = csv.named_reader(text, ',').names.map(name => "{name.trim_chars(ascii_set(" \t"))}")
-
-  // If such a column were ignored like any other, its spectra would be fitted at one power.
-  if headings.any(name => name != "spectrum" and unicode.trim(name).lower_ascii() == "spectrum") {
-    fail Unusable.inexact_heading
-  }
-
-  headings.has("spectrum")
-}
-
-pub fn parse(text: Str, noise: Noise) -> Measurements {
-  claim if succeeds { identical(result.noise, noise) }
-
-  // Each row becomes a peak, which keeps no height that's under the floor.
-  claim if succeeds and not result.is_labeled {
-    any read_rows(given) returned rows {
-      given == text
-        and result.peaks.size == rows.size
-        and every i, row in rows { result.peaks[i].is_from(row, noise.floor) }
-    }
-  }
-
-  // So does each row that has a label, unless its spectrum is left out.
-  claim if succeeds and result.is_labeled {
-    any read_labeled_rows(given) returned rows {
-      given == text
-        and any Measurements.labeled(groups, _) returned measured {
-          are_from(groups, rows, noise.floor) and identical(measured, result)
-        }
-    }
-  }
-
-  if not has_spectrum_column(text) {
-    return Measurements(read_rows(text).map(row => row.peak(noise)), noise)
-  }
-
-  Measurements.labeled(group_rows(read_labeled_rows(text), noise), noise)
-}

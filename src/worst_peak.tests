@@ -1,10 +1,11 @@
 import ./bench { Bench, usual_noise }
 import ./noise { Noise }
 import ./peaks
+import ./peaks_file
 
 // The worst of these rows, by a Vpi of 3.4 V.
 fn worst_of(rows: Str, noise: Noise = usual_noise) -> WorstPeak {
-  measured = peaks.parse("volts,order,height,spectrum\n{rows}", noise)
+  measured = peaks_file.parse("volts,order,height,spectrum\n{rows}", noise)
   find(measured, search.trial(measured, 0.924))
 }
 
@@ -54,7 +55,7 @@ test "no row adds more to the chi-square than the one that's named" (slips: List
   }
 
   text = rows.map(((volts, order, height, label)) => "{volts},{order},{height},{label}\n").join("")
-  measured = peaks.parse("volts,order,height,spectrum\n{text}", usual_noise)
+  measured = peaks_file.parse("volts,order,height,spectrum\n{text}", usual_noise)
   tried = search.trial(measured, bench.strength)
   worst = find(measured, tried)
 

@@ -7,6 +7,7 @@ import ../calibration
 import ../generator { Volts }
 import ../main { with_tool }
 import ../peaks
+import ../peaks_file
 import ./helpers { calibrate, recommended, rows_under, run_on }
 
 test "a full sweep gives one calibration" with scenarios {
@@ -80,7 +81,7 @@ test "the report has every rival, and only voltages that I can set" (session: Se
   step = Volts.units(1_000_003 + Int(session.step) / 16)
   limit = step + Volts.units(Int(session.limit))
   options = "- --floor 3 --min-vpi 1 --step {step} --limit {limit} --want 0={session.percent % 101}"
-  measured = peaks.parse(rows, usual_noise)
+  measured = peaks_file.parse(rows, usual_noise)
   count = calibration.find(measured, bessel.Range { low: pi / 2200.0, high: pi }).rivals.size
   with_tool(() => {
     result = run_command(options, input: rows)
