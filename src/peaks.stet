@@ -8,21 +8,23 @@ pub type SignedOrder = Int where -max_order <= it <= max_order, "has to be from 
 // Orders n and -n are equally tall, so the sign only serves to name the peak.
 pub data Peak { volts: F64, order: SignedOrder, reading: Reading }
 
-// The peaks from `start` up to `end`, which were measured at one power.
-pub data Spectrum { label: Text, start: Size, end: Size }
+// The peaks from `start` up to `end`, which were measured at one power. Peaks that have no labels
+// are all one spectrum, whose label is none.
+pub data Spectrum { label: Text?, start: Size, end: Size }
 
 // In each spectrum, at least one peak was seen, and at least one was measured with the drive on.
-// Peaks that have no labels are all one spectrum.
 pub type Measurements {
   pub readonly peaks: List<Peak>,
   pub readonly spectra: List<Spectrum>,
-  pub readonly is_labeled: Bool,
   pub readonly left_out: List<Text>,  // The labels of the spectra that aren't among these.
   pub readonly noise: Noise,
   pub readonly top_volts: F64,
 }
   // Each peak is in exactly one spectrum.
   claim lie_end_to_end(@spectra, @peaks.size)
+
+  // A spectrum that has no label is the only one.
+  claim @spectra.size == 1 or every spectrum in @spectra { spectrum.label is not none }
 
 spec fn lie_end_to_end(spectra: [Spectrum], size: Int) -> Bool {
   (spectra.last()?.end else 0) == size and every i, spectrum in spectra {
@@ -46,8 +48,8 @@ pub fn Measurements.new(take peaks: List<Peak>, noise: Noise) -> Measurements {
   top_volts = peaks.max_by(peak => peak.volts)?.volts else fail Unusable.no_peaks
   if peaks.all(peak => peak.reading is :under_floor) { fail Unusable.nothing_seen }
   if top_volts == 0.0 { fail Unusable.never_driven }
-  whole = Spectrum { label: "", start: 0, end: peaks.size }
-  Measurements { peaks, spectra: [whole], is_labeled: false, left_out: [], noise, top_volts }
+  whole = Spectrum { label: none, start: 0, end: peaks.size }
+  Measurements { peaks, spectra: [whole], left_out: [], noise, top_volts }
 }
 
 // All of the peaks that have one label.
@@ -83,7 +85,7 @@ pub fn Measurements.labeled(groups: [Group], noise: Noise) -> Measurements {
     any peak in result.peaks { identical(peak.volts, result.top_volts) }
   }
 
-  claim if succeeds { result.is_labeled and identical(result.noise, noise) }
+  claim if succeeds { result.is_labeled() and identical(result.noise, noise) }
 
   dark_limit = dark_limit_of(noise)
   var peaks = List<Peak>(), spectra = List<Spectrum>(), left_out = List<Text>()
@@ -101,7 +103,11 @@ pub fn Measurements.labeled(groups: [Group], noise: Noise) -> Measurements {
   }
 
   top_volts = peaks.max_by(peak => peak.volts)?.volts else fail Unusable.no_spectrum_left
-  Measurements { peaks, spectra, is_labeled: true, left_out, noise, top_volts }
+  Measurements { peaks, spectra, left_out, noise, top_volts }
+}
+
+pub fn Measurements.is_labeled(self) -> Bool {
+  @spectra.any(spectrum => spectrum.label is not none)
 }
 
 pub fn Measurements.seen_count(self) -> Int { @peaks.count(peak => peak.reading is :seen(_)) }

@@ -79,7 +79,7 @@ pub fn parse(text: Str, noise: Noise) -> Measurements {
   claim if succeeds { identical(result.noise, noise) }
 
   // Each row becomes a peak, which keeps no height that's under the floor.
-  claim if succeeds and not result.is_labeled {
+  claim if succeeds and not result.is_labeled() {
     any read_rows(given) returned rows {
       given == text
         and result.peaks.size == rows.size
@@ -88,7 +88,7 @@ pub fn parse(text: Str, noise: Noise) -> Measurements {
   }
 
   // So does each row that has a label, unless its spectrum is left out.
-  claim if succeeds and result.is_labeled {
+  claim if succeeds and result.is_labeled() {
     any read_labeled_rows(given) returned rows {
       given == text
         and any Measurements.labeled(groups, _) returned measured {

@@ -58,7 +58,7 @@ test "the column is found as the others are" {
     ("Spectrum 2", false),
     ("spectrum 2", false),
   )
-  expect parse("{heading},volts,order,height\r\na,1,0,50\r\na,1,1,5\r\n", usual_noise).is_labeled
+  expect parse("{heading},volts,order,height\r\na,1,0,50\r\na,1,1,5\r\n", usual_noise).is_labeled()
     == is_labeled
 }
 
@@ -82,7 +82,7 @@ test "labels are never ignored for capitals or spaces in their heading" (
   heading = "\"{padding(before)}{word}{padding(after)}\""
   alone = "volts,order,height,{heading}\n1,0,50,a\n1,1,5,a\n"
   if word == "spectrum" and padding(before + after).bytes.all(byte => byte is ' ' | '\t') {
-    expect parse(alone, usual_noise).is_labeled
+    expect parse(alone, usual_noise).is_labeled()
     return
   }
 

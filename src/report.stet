@@ -30,7 +30,7 @@ fn summary(measured: Measurements, analysis: Analysis) -> Text {
   lowest = significant(invert(analysis.searched.high), 4)
   highest = significant(invert(analysis.searched.low), 4)
   var text = "Fitted {count} ({limits} under the floor)"
-  if measured.is_labeled {
+  if measured.is_labeled() {
     text += " in {measured.spectra.size.with_noun("spectrum", "spectra")}"
   }
 
@@ -109,7 +109,7 @@ fn calibrations(analysis: Analysis, is_labeled: Bool) -> Text {
 
 fn spectrum_row(spectrum: Spectrum, fit: Fit) -> List<Text> {
   [
-    spectrum.label,
+    spectrum.label else panic("only labeled spectra are listed"),
     "{spectrum.end - spectrum.start}",
     significant(fit.total, 4),
     fit.misfit.to_fixed(2),
@@ -241,9 +241,9 @@ fn drive_settings(analysis: Analysis, verdict: Verdict) -> Text {
 }
 
 pub fn text(measured: Measurements, analysis: Analysis) -> Text {
-  claim result.contains(calibrations(analysis, measured.is_labeled))
+  claim result.contains(calibrations(analysis, measured.is_labeled()))
   claim if measured.left_out.size > 0 { result.contains(left_out_line(measured.left_out)) }
-  claim if measured.is_labeled {
+  claim if measured.is_labeled() {
     result.contains(each_spectrum(measured.spectra, analysis.rivals[0].best))
   }
 
@@ -261,8 +261,8 @@ pub fn text(measured: Measurements, analysis: Analysis) -> Text {
 
   var sections: List<Text> = [summary(measured, analysis)]
   if analysis.worst is some(worst) { sections.push(poor_fit_warning + worst_peak_line(worst)) }
-  sections.push(calibrations(analysis, measured.is_labeled))
-  if measured.is_labeled {
+  sections.push(calibrations(analysis, measured.is_labeled()))
+  if measured.is_labeled() {
     sections.push(each_spectrum(measured.spectra, analysis.rivals[0].best))
   }
 

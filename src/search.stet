@@ -122,7 +122,7 @@ pub fn heights(measured: Measurements, tried: Trial) -> List<F64> {
 
 // The totals that fit within `threshold` at this strength.
 pub fn totals_within(measured: Measurements, strength: F64, threshold: F64) -> Range {
-  require not measured.is_labeled
+  require not measured.is_labeled()
 
   misfit.totals_within(
     measured.peaks,

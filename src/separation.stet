@@ -39,7 +39,7 @@ fn outline_all(measured: Measurements, findings: Findings) -> List<Outline> {
   findings.rivals.map(rival => {
     (low, best, high) = (rival.strengths.low, rival.best.strength, rival.strengths.high)
     strengths = [low, (low + best) / 2.0, best, (best + high) / 2.0, high]
-    if measured.is_labeled {
+    if measured.is_labeled() {
       Outline { best_total: least_total, strengths, totals: List.filled(5, Range.at(least_total)) }
     } else {
       totals =
@@ -154,9 +154,9 @@ fn orders_to_try(measured: Measurements) -> List<Order> {
 
 fn choices_to_try(measured: Measurements) -> List<Choice> {
   claim result.size > 0
-  claim every choice in result { (choice.paired_with is not none) == measured.is_labeled }
+  claim every choice in result { (choice.paired_with is not none) == measured.is_labeled() }
 
-  if not measured.is_labeled {
+  if not measured.is_labeled() {
     return orders_to_try(measured).map(order => Choice { order, paired_with: none })
   }
 
@@ -184,7 +184,7 @@ pub fn propose(measured: Measurements, findings: Findings, generator: Generator)
   claim can_measure(measured, result.order)
 
   // It's two of the orders 0, 1 and 2 if the power may drift, and otherwise one peak.
-  claim (result.paired_with is not none) == measured.is_labeled
+  claim (result.paired_with is not none) == measured.is_labeled()
   claim if result.paired_with is some(second) { result.order < second <= 2 }
 
   // A spectrum at 0 V would be left out, so it's only proposed if not even one step is allowed.
@@ -198,11 +198,11 @@ pub fn propose(measured: Measurements, findings: Findings, generator: Generator)
   last_step = generator.last_step()
   var best = Proposal { volts: 0, order: 0, forecasts: [], pairs_apart: 0 }
   var best_merit: Merit? = none
-  var steps = if measured.is_labeled { min(1, last_step) } else { 0 }
+  var steps = if measured.is_labeled() { min(1, last_step) } else { 0 }
   loop {
     invariant can_measure(measured, best.order)
     invariant if best_merit is some(top) { top.pairs_apart == best.pairs_apart }
-    invariant if best_merit is not none { (best.paired_with is not none) == measured.is_labeled }
+    invariant if best_merit is not none { (best.paired_with is not none) == measured.is_labeled() }
     invariant if best_merit is none { merit never called }
     invariant every merit(_) returned scored { scored.pairs_apart <= best.pairs_apart }
 

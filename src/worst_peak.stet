@@ -35,10 +35,8 @@ spec fn WorstPeak.is_at(self, at: Int, measured: Measurements, predicted: [F64])
   0 <= at < min(measured.peaks.size, predicted.size)
     and identical(@peak, measured.peaks[at])
     and identical(@expected, predicted[at])
-    and (@label is not none) == measured.is_labeled
-    and any own in measured.spectra {
-      own.start <= at < own.end and if @label is some(label) { label == own.label }
-    }
+    and (@label is not none) == measured.is_labeled()
+    and any own in measured.spectra { own.start <= at < own.end and @label == own.label }
 }
 
 spec fn are_terms(misfits: [F64], measured: Measurements, predicted: [F64]) -> Bool {
@@ -73,9 +71,5 @@ pub fn find(measured: Measurements, tried: Trial) -> WorstPeak {
   at = find_first_largest(misfits)
   own = measured.spectra.first_where(spectrum => spectrum.start <= at < spectrum.end)
     else panic("each peak is in a spectrum")
-  WorstPeak {
-    peak: measured.peaks[at],
-    label: if measured.is_labeled { own.label } else { none },
-    expected: predicted[at],
-  }
+  WorstPeak { peak: measured.peaks[at], label: own.label, expected: predicted[at] }
 }
