@@ -5,7 +5,7 @@ import ./bessel { Order }
 import ./misfit { Fit }
 import ./noise { Height, Noise }
 import ./peaks { Group, Measurements, Peak, SignedOrder }
-import ./search { Trial }
+import ./scoring { Trial }
 
 pub const usual_noise = Noise { floor: 3.0, background: 1.0, scatter: 0.02 }
 
@@ -77,3 +77,8 @@ pub fn made_up_trial(strength: F64, total: F64, misfit: F64) -> Trial {
 pub fn peak(volts: F64, order: SignedOrder, height: Height) -> Peak {
   Peak { volts, order, reading: usual_noise.reading(height) }
 }
+
+pub const dim_and_bright: List<Scan> = [
+  Scan { power: 0.5, voltages: [1.0], orders: [0, 1, 5] },
+  Scan { power: 40.0, voltages: [2.0, 3.0], orders: [0, 1] },
+]

@@ -3,7 +3,8 @@ import math { pi }
 import ./bessel { Range }
 import ./misfit { highest_alike }
 import ./peaks { Measurements }
-import ./search { Trial }
+import ./scoring { Trial }
+import ./search
 
 // Enough to narrow any interval to a trillionth.
 const halvings = 40
@@ -51,7 +52,7 @@ fn split_at_ridges(misfits: [F64]) -> List<(Int, Int, Int)> {
 }
 
 fn halfway(measured: Measurements, a: Trial, b: Trial) -> Trial {
-  search.trial(measured, (a.strength + b.strength) / 2.0)
+  scoring.trial(measured, (a.strength + b.strength) / 2.0)
 }
 
 // Closes in on the lowest point between the neighbors of profile[at].
@@ -86,7 +87,7 @@ fn is_level(measured: Measurements, profile: [Trial], at: Int, lowest: Trial) ->
   reach = (right - left) / 200.0
   ceiling = highest_alike(measured, lowest.misfit)
   [lowest.strength - reach, lowest.strength + reach].any(strength => {
-    left <= strength <= right and search.trial(measured, strength).misfit <= ceiling
+    left <= strength <= right and scoring.trial(measured, strength).misfit <= ceiling
   })
 }
 
@@ -112,7 +113,7 @@ fn middle_of_level(measured: Measurements, valley: [Trial], lowest: Trial) -> Tr
 
   for _ in 0..halvings {
     (low, high) = (edge(measured, lowest, left, ceiling), edge(measured, lowest, right, ceiling))
-    middle = search.trial(measured, (low + high) / 2.0)
+    middle = scoring.trial(measured, (low + high) / 2.0)
     if middle.misfit <= ceiling { return middle }
 
     // It's on a ridge that the profile stepped over, so the stretch ends sooner.
@@ -263,7 +264,7 @@ fn allowance_for_lifts(measured: Measurements, predicted: [F64]) -> F64 {
 }
 
 pub fn is_poor_fit(measured: Measurements, best: Trial) -> Bool {
-  allowance = allowance_for_lifts(measured, search.heights(measured, best))
+  allowance = allowance_for_lifts(measured, scoring.heights(measured, best))
 
   // Thousands of peaks would expose the slightest error in the stated noise, so it may be 10% low.
   is_improbable(best.misfit / (1.1 * 1.1), search.degrees_of_freedom(measured) + allowance)

@@ -53,7 +53,7 @@ test "a full sweep leaves one calibration" {
   [only] = find(measured, searched).rivals else panic("expected one calibration")
   expect only.best.strength.is_near(0.75, 1e-7) and only.best.fits[0].total.is_near(1000.0, 1e-3)
   for side in [only.strengths.low, only.strengths.high] {
-    expect search.trial(measured, side).misfit.is_near(9.0, 1e-6)
+    expect scoring.trial(measured, side).misfit.is_near(9.0, 1e-6)
   }
 }
 
@@ -315,8 +315,8 @@ test "a stretch that fits equally well gives its middle, which fits as well as t
   (low, high) = (last_hiding(measured, null, tried.low), last_hiding(measured, null, tried.high))
   [only] = find(measured, tried).rivals else panic("expected one calibration")
   expect only.best.strength.is_near((low + high) / 2.0, 1e-4 * (high - low))
-  expect only.best == search.trial(measured, only.best.strength)
-  expect only.best.misfit.is_near(search.trial(measured, null).misfit, 1e-5)
+  expect only.best == scoring.trial(measured, only.best.strength)
+  expect only.best.misfit.is_near(scoring.trial(measured, null).misfit, 1e-5)
 }
 
 test "thousands of readings are level too, though their sum has more rounding" {
@@ -332,7 +332,7 @@ test "thousands of readings are level too, though their sum has more rounding" {
 // Order 10 is only over the floor where the carrier that was seen is very near its null.
 test "a ridge that the profile stepped over ends a level stretch, if the middle is on it" {
   measured = Bench { strength: 1.0 }.measure([1.0], [0, 10])
-  ends = [first_null - 0.2, first_null + 0.2].map(strength => search.trial(measured, strength))
+  ends = [first_null - 0.2, first_null + 0.2].map(strength => scoring.trial(measured, strength))
   (side, expected) = each((0, first_null - 0.1), (1, first_null + 0.1))
   middle = middle_of_level(measured, ends, ends[side])
   expect middle.strength.is_near(expected, 1e-4) and middle.misfit < 1e-20
@@ -367,7 +367,7 @@ test "a peak under the floor counts only against the fits that predict a taller 
   for rival in find(before, weak).rivals {
     Trial { strength, fits, misfit } = rival.best
     predicted = Bench { strength, total: fits[0].total }.height(limit.volts, limit.order)
-    rescored = search.trial(after, strength).misfit
+    rescored = scoring.trial(after, strength).misfit
     if predicted <= before.noise.floor {
       expect rescored.is_near(misfit, 1e-9) and covers(kept, strength)
     } else {
@@ -397,8 +397,8 @@ test "many faint peaks don't make the true strength a poor fit, and a wrong one 
   noise = Noise { floor: 1.5, background: 1.0, scatter: 0.02 }
   voltages = List.filled_by(100, i => F64(i) / 50.0)
   measured = Bench { strength: 0.9, noise, seed: 1 }.measure(voltages, List.filled_by(20, n => n))
-  expect not is_poor_fit(measured, search.trial(measured, 0.9))
-  expect is_poor_fit(measured, search.trial(measured, 0.95))
+  expect not is_poor_fit(measured, scoring.trial(measured, 0.9))
+  expect is_poor_fit(measured, scoring.trial(measured, 0.95))
 }
 
 // The allowance for one faint peak with this predicted height, beside `unseen` dark ones.
@@ -431,7 +431,7 @@ test "noise alone seldom makes a poor fit, however near the floor it is" {
 }
 
 fn lowest_near(measured: Measurements, strength: F64) -> Trial {
-  polish(measured, [0.9, 1.0, 1.1].map(factor => search.trial(measured, strength * factor)), 1)
+  polish(measured, [0.9, 1.0, 1.1].map(factor => scoring.trial(measured, strength * factor)), 1)
 }
 
 // Six seen peaks leave four degrees of freedom, for which the tables give 18.47, or 22.35 with 10%
@@ -450,7 +450,7 @@ test "a stray peak is only excused if noise could have lifted it over the floor"
   clean = Bench { strength: 0.9, noise }.measure([1.0, 2.0], List.filled_by(300, n => n))
   stray = peaks.Peak { volts: 1.0, order: 20, reading: :seen(height) }
   measured = Measurements(clean.peaks + [stray], noise)
-  expect is_poor_fit(measured, search.trial(measured, 0.9)) == is_poor
+  expect is_poor_fit(measured, scoring.trial(measured, 0.9)) == is_poor
 }
 
 // A spectrum at any of 31 voltages, with from a thousandth to a billion times the usual power.
@@ -509,7 +509,7 @@ test "a faint peak is judged to be lifted by its own spectrum's total" {
   }
 
   measured = Measurements.labeled(groups, usual_noise)
-  expect is_poor_fit(measured, Trial { ..search.trial(measured, 0.9), misfit: 22.0 }) == is_poor
+  expect is_poor_fit(measured, Trial { ..scoring.trial(measured, 0.9), misfit: 22.0 }) == is_poor
 }
 
 // The depth at which a high order's share first reaches this one.

@@ -9,7 +9,7 @@ import ./figures { significant }
 import ./generator { Volts }
 import ./misfit { Fit }
 import ./peaks { Measurements, Spectrum }
-import ./search { Trial }
+import ./scoring { Trial }
 import ./separation { Forecast, Proposal }
 import ./worst_peak { WorstPeak }
 

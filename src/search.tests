@@ -1,4 +1,5 @@
-import ./bench { Bench, Scan, made_up_trial }
+import ./bench { Bench, dim_and_bright }
+import ./misfit { Fit }
 import ./noise { Noise }
 import ./peaks { Peak }
 
@@ -26,15 +27,6 @@ test "the search closes in on the true strength, however precise the peaks are" 
   expect trials.size < 1000
 }
 
-test "the heights are the ones that the bench would give" {
-  bench = Bench { strength: 1.2345, total: 700.0 }
-  measured = bench.measure([1.0, 3.0], [0, 1, 2])
-  predicted = heights(measured, made_up_trial(1.2345, total: 700.0, misfit: 0.0))
-  for i, peak in measured.peaks {
-    expect predicted[i].is_near(bench.height(peak.volts, peak.order), 1e-9)
-  }
-}
-
 test "a wide stretch that fits well is tried at least every 0.005 radians" {
   measured = Bench { strength: 0.6 }.measure([2.0], [1])
   trials = profile(measured, Range { low: 0.1, high: 1.8 })
@@ -51,7 +43,7 @@ test "no strength inside a cell fits better than the cell's bound" (seed: u8, hu
   for cell, bound in swept.bounds {
     (left, right) = (swept.trials[cell].strength, swept.trials[cell + 1].strength)
     for fraction in [0.1, 0.5, 0.8] {
-      expect bound <= trial(measured, left + (right - left) * fraction).misfit + 1e-9
+      expect bound <= scoring.trial(measured, left + (right - left) * fraction).misfit + 1e-9
     }
   }
 }
@@ -67,24 +59,6 @@ test "two readings of one peak that disagree slightly aren't chased without end"
   noise = Noise { floor: 1e-6, background: 1e-7, scatter: 0.0 }
   readings = [100.0, 100.00001].map(height => Peak { volts: 1.0, order: 1, reading: :seen(height) })
   expect profile(Measurements(readings, noise), searched).size < 10_000
-}
-
-const dim_and_bright: List<Scan> = [
-  Scan { power: 0.5, voltages: [1.0], orders: [0, 1, 5] },
-  Scan { power: 40.0, voltages: [2.0, 3.0], orders: [0, 1] },
-]
-
-test "each spectrum gets its own total, and its heights come from that" {
-  bench = Bench { strength: 0.9 }
-  measured = bench.measure_drifting(dim_and_bright)
-  tried = trial(measured, 0.9)
-  expect tried.fits.map(fit => fit.total.round_to(6)) == [500.0, 40_000.0]
-  expect tried.lowest_total() == tried.fits[0].total and tried.misfit < 1e-15
-  predicted = heights(measured, tried)
-  for i, peak in measured.peaks {
-    power = if i < 3 { 0.5 } else { 40.0 }
-    expect predicted[i].is_near(power * bench.height(peak.volts, peak.order), 1e-6)
-  }
 }
 
 test "each spectrum uses up a degree of freedom, and one is always left" {
@@ -114,6 +88,6 @@ test "a sweep of any one order is searched in under 3,000 trials" (drawn: u8, se
   bench = Bench { strength: 0.27 * F64(order), total: 10_000.0, seed: Int(seed) }
   measured = bench.measure(List.filled_by(40, i => F64(i + 1) / 8.0), [order])
   trials = profile(measured, Range { low: 0.001, high: 1.2 * bench.strength })
-  expect Bessel.jn.calls.size < 3000
-  expect lowest(trials).misfit < trial(measured, bench.strength).misfit + 0.1
+  expect bessel.Bessel.jn.calls.size < 3000
+  expect lowest(trials).misfit < scoring.trial(measured, bench.strength).misfit + 0.1
 }

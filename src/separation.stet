@@ -5,7 +5,7 @@ import ./calibration { Calibration, Findings }
 import ./generator { Generator, Volts }
 import ./noise { Noise }
 import ./peaks { Measurements }
-import ./search
+import ./scoring
 
 // A forecast allows this many standard deviations of noise on each side. So a reading in the middle
 // of one raises the chi-square of a rival that's clear of it by about 16 or more.
@@ -43,7 +43,7 @@ fn outline_all(measured: Measurements, findings: Findings) -> List<Outline> {
       Outline { best_total: least_total, strengths, totals: List.filled(5, Range.at(least_total)) }
     } else {
       totals =
-        strengths.map(strength => search.totals_within(measured, strength, findings.threshold))
+        strengths.map(strength => scoring.totals_within(measured, strength, findings.threshold))
       Outline { best_total: rival.best.lowest_total(), strengths, totals }
     }
   })

@@ -123,7 +123,7 @@ test "no step and order do better than the proposal" (survey: Survey, step: u8, 
 
 // The least and greatest heights that fits of this strength predict for the proposed peak.
 fn predicted(measured: Measurements, findings: Findings, next: Proposal, strength: F64) -> Range {
-  totals = search.totals_within(measured, strength, findings.threshold)
+  totals = scoring.totals_within(measured, strength, findings.threshold)
   heights = totals.times(Bench { strength, total: 1.0 }.height(F64(next.volts), next.order))
   Range {
     low: max(heights.low, measured.noise.floor),

@@ -1,7 +1,7 @@
 // Finds the peak that adds most to a calibration's chi-square.
 import ./misfit
 import ./peaks { Measurements, Peak }
-import ./search { Trial }
+import ./scoring { Trial }
 
 // `label` is its spectrum's, if the file has labels. `expected` is its predicted height.
 pub data WorstPeak { peak: Peak, label: Text?, expected: F64 }
@@ -49,7 +49,7 @@ spec fn are_terms(misfits: [F64], measured: Measurements, predicted: [F64]) -> B
 
 // Whether this is the first of the peaks that add most to the trial's chi-square.
 pub spec fn WorstPeak.is_worst_by(self, tried: Trial, measured: Measurements) -> Bool {
-  any search.heights(_, _) returned predicted {
+  any scoring.heights(_, _) returned predicted {
     tried.predicts(measured, predicted) and any find_first_largest(misfits) returned at {
       are_terms(misfits, measured, predicted)
         and is_first_largest(at, misfits)
@@ -61,7 +61,7 @@ pub spec fn WorstPeak.is_worst_by(self, tried: Trial, measured: Measurements) ->
 pub fn find(measured: Measurements, tried: Trial) -> WorstPeak {
   claim result.is_worst_by(tried, measured)
 
-  predicted = search.heights(measured, tried)
+  predicted = scoring.heights(measured, tried)
   misfits = List.filled_by(
     measured.peaks.size,
     i => misfit.of_peak(measured.peaks[i], measured.noise, predicted[i]),

@@ -6,7 +6,7 @@ import ./peaks_file
 // The worst of these rows, by a Vpi of 3.4 V.
 fn worst_of(rows: Str, noise: Noise = usual_noise) -> WorstPeak {
   measured = peaks_file.parse("volts,order,height,spectrum\n{rows}", noise)
-  find(measured, search.trial(measured, 0.924))
+  find(measured, scoring.trial(measured, 0.924))
 }
 
 test "a peak's error counts in its own standard deviations" {
@@ -56,7 +56,7 @@ test "no row adds more to the chi-square than the one that's named" (slips: List
 
   text = rows.map(((volts, order, height, label)) => "{volts},{order},{height},{label}\n").join("")
   measured = peaks_file.parse("volts,order,height,spectrum\n{text}", usual_noise)
-  tried = search.trial(measured, bench.strength)
+  tried = scoring.trial(measured, bench.strength)
   worst = find(measured, tried)
 
   var sum = 0.0, most = 0.0, named = 0.0
