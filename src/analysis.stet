@@ -3,6 +3,7 @@ import ./bessel { Range, max_depth }
 import ./calibration { Calibration, invert }
 import ./drive { Division, Recommendation, Verdict }
 import ./generator { Generator }
+import ./judging
 import ./noise { Magnitude }
 import ./peaks { Measurements }
 import ./separation { Proposal }
@@ -75,7 +76,7 @@ pub fn analyze(measured: Measurements, request: Request) -> Analysis {
 
   // The fit is judged by the first of them.
   claim if succeeds {
-    any calibration.is_poor_fit(_, judged) returned is_poor {
+    any judging.is_poor_fit(_, judged) returned is_poor {
       identical(judged, result.rivals[0].best) and is_poor == result.is_poor_fit()
     }
   }
@@ -131,7 +132,7 @@ pub fn analyze(measured: Measurements, request: Request) -> Analysis {
     none
   }
 
-  is_poor_fit = calibration.is_poor_fit(measured, rivals[0].best)
+  is_poor_fit = judging.is_poor_fit(measured, rivals[0].best)
   worst: WorstPeak? = if is_poor_fit { worst_peak.find(measured, rivals[0].best) } else { none }
   var drives = List<Recommendation>(), verdict: Verdict? = none
   if not request.wanted.targets.is_empty() {

@@ -1,6 +1,7 @@
 // Finds every calibration that fits comparably well with the best.
 import math { pi }
 import ./bessel { Range }
+import ./judging
 import ./misfit { highest_alike }
 import ./peaks { Measurements }
 import ./scoring { Trial }
@@ -193,7 +194,7 @@ pub spec fn has_every_comparable_dip(
 ) -> Bool {
   any valleys(given, range) returned found {
     identical(given, measured) and identical(range, searched) and any lowest in found {
-      threshold = search.threshold(measured, lowest.bottom.misfit)
+      threshold = judging.threshold(measured, lowest.bottom.misfit)
       every valley in found {
         not valley.bottom.misfit < lowest.bottom.misfit
           and if valley.bottom.misfit <= threshold {
@@ -221,51 +222,10 @@ pub fn find(measured: Measurements, searched: Range) -> Findings {
 
   found = valleys(measured, searched)
   best = found.min_by(valley => valley.bottom.misfit) else panic("a profile has a valley")
-  threshold = search.threshold(measured, best.bottom.misfit)
+  threshold = judging.threshold(measured, best.bottom.misfit)
   var rivals = survivors(measured, found, threshold)
 
   // Misfits that print alike are a tie, which the weaker modulator wins.
   rivals.sort_by(rival => (rival.best.misfit.round_to(2), rival.best.strength))
   Findings { rivals, threshold }
-}
-
-// Whether noise would give so large a misfit less than one time in a thousand, by Wilson and
-// Hilferty's approximation to the chi-square distribution.
-fn is_improbable(misfit: F64, degrees_of_freedom: F64) -> Bool {
-  variance = 2.0 / (9.0 * degrees_of_freedom)
-  misfit > degrees_of_freedom * (1.0 - variance + 3.09 * variance.sqrt()).powi(3)
-}
-
-// Noise doesn't lift a peak by more standard deviations than this.
-const highest_lift = 5.0
-
-// How much more misfit is to be expected because a faint peak is only seen when noise lifts it over
-// the floor. `predicted` has the fit's height for each peak.
-fn allowance_for_lifts(measured: Measurements, predicted: [F64]) -> F64 {
-  require predicted.size == measured.peaks.size
-
-  // Unseen peaks excuse nothing by themselves, however many there are.
-  claim result == 0.0 or any i, peak in measured.peaks {
-    peak.reading is :seen(_) and predicted[i] < measured.noise.floor
-  }
-
-  floor = measured.noise.floor
-  var allowance = 0.0
-  for i, peak in measured.peaks {
-    if peak.reading is :seen(_) and predicted[i] < floor {
-      // This is just over the mean excess of a squared normal deviate that's known to pass `lift`.
-      lift = min((floor - predicted[i]) / measured.noise.deviation(floor), highest_lift)
-      allowance += lift * (lift + 0.8)
-    }
-  }
-
-  // Nor do lifts add more than 0.3, on average, for each peak that stays unseen.
-  min(allowance, 0.3 * F64(measured.peaks.size - measured.seen_count()))
-}
-
-pub fn is_poor_fit(measured: Measurements, best: Trial) -> Bool {
-  allowance = allowance_for_lifts(measured, scoring.heights(measured, best))
-
-  // Thousands of peaks would expose the slightest error in the stated noise, so it may be 10% low.
-  is_improbable(best.misfit / (1.1 * 1.1), search.degrees_of_freedom(measured) + allowance)
 }

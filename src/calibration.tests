@@ -11,6 +11,11 @@ fn covers(rivals: [Calibration], strength: F64) -> Bool {
   rivals.any(rival => rival.strengths.low <= strength <= rival.strengths.high)
 }
 
+// The best fit within a tenth of this strength.
+pub fn lowest_near(measured: Measurements, strength: F64) -> Trial {
+  polish(measured, [0.9, 1.0, 1.1].map(factor => scoring.trial(measured, strength * factor)), 1)
+}
+
 test split_at_ridges {
   [4.0]                          => [(0, 0, 0)]
   [3.0, 2.0, 1.0]                => [(0, 2, 2)]
@@ -385,74 +390,6 @@ test "the true strength survives nearly every noisy sweep" {
   expect missed.count(is_missed => is_missed) <= 2
 }
 
-// The tables give 29.59 for ten degrees of freedom, and 149.45 for a hundred.
-test is_improbable {
-  29.0, 10.0   => false
-  30.0, 10.0   => true
-  149.0, 100.0 => false
-  150.0, 100.0 => true
-}
-
-test "many faint peaks don't make the true strength a poor fit, and a wrong one still is" {
-  noise = Noise { floor: 1.5, background: 1.0, scatter: 0.02 }
-  voltages = List.filled_by(100, i => F64(i) / 50.0)
-  measured = Bench { strength: 0.9, noise, seed: 1 }.measure(voltages, List.filled_by(20, n => n))
-  expect not is_poor_fit(measured, scoring.trial(measured, 0.9))
-  expect is_poor_fit(measured, scoring.trial(measured, 0.95))
-}
-
-// The allowance for one faint peak with this predicted height, beside `unseen` dark ones.
-fn allowance(predicted: F64, unseen: Int) -> F64 {
-  faint = peaks.Peak { volts: 1.0, order: 5, reading: :seen(20.0) }
-  dark = List.filled(unseen, peaks.Peak { volts: 1.0, order: 20, reading: :under_floor })
-  measured = Measurements([faint] + dark, Noise { floor: 20.0, background: 2.0, scatter: 0.0 })
-  allowance_for_lifts(measured, [predicted] + List.filled(unseen, 0.0))
-}
-
-test "a lifted peak is allowed a little more than it adds on average" {
-  lift = each(0.5, 1.0, 3.0, 5.0)
-  tail = (lift / F64(2).sqrt()).erfc() / 2.0
-  mean_excess = lift * (-lift * lift / 2.0).exp() / (2.0 * pi).sqrt() / tail
-  expect mean_excess <= allowance(20.0 - 2.0 * lift, 1000) <= 1.2 * mean_excess
-}
-
-expect allowance(14.0, 0) == 0.0 and allowance(14.0, 10) == 3.0 and allowance(20.0, 10) == 0.0
-
-test "noise alone seldom makes a poor fit, however near the floor it is" {
-  set_time_limit(120s)
-  noise = Noise { floor: each(0.5, 1.5, 3.0, 10.0), background: 1.0, scatter: 0.02 }
-  orders: List<Order> = List.filled_by(each(8, 60), n => n)
-  alarms = List.filled_by(200, seed => {
-    measured = Bench { strength: 0.9, noise, seed }.measure([1.0, 2.0], orders)
-    is_poor_fit(measured, lowest_near(measured, 0.9))
-  })
-
-  expect alarms.count(is_alarm => is_alarm) <= 1
-}
-
-fn lowest_near(measured: Measurements, strength: F64) -> Trial {
-  polish(measured, [0.9, 1.0, 1.1].map(factor => scoring.trial(measured, strength * factor)), 1)
-}
-
-// Six seen peaks leave four degrees of freedom, for which the tables give 18.47, or 22.35 with 10%
-// more noise.
-test "unseen peaks don't move the line between a good fit and a poor one" {
-  seen = Bench { strength: 0.9 }.measure([1.0, 2.0], [0, 1, 2])
-  unseen = List.filled(each(0, 1000), peaks.Peak { volts: 1.0, order: 20, reading: :under_floor })
-  measured = Measurements(seen.peaks + unseen, seen.noise)
-  expect not is_poor_fit(measured, made_up_trial(0.9, total: 1000.0, misfit: 22.0))
-  expect is_poor_fit(measured, made_up_trial(0.9, total: 1000.0, misfit: 23.0))
-}
-
-test "a stray peak is only excused if noise could have lifted it over the floor" {
-  (floor, height, is_poor) = each((3.0, 5.0, false), (3.0, 10.0, true), (11.0, 11.0, true))
-  noise = Noise { floor, background: 1.0, scatter: 0.0 }
-  clean = Bench { strength: 0.9, noise }.measure([1.0, 2.0], List.filled_by(300, n => n))
-  stray = peaks.Peak { volts: 1.0, order: 20, reading: :seen(height) }
-  measured = Measurements(clean.peaks + [stray], noise)
-  expect is_poor_fit(measured, scoring.trial(measured, 0.9)) == is_poor
-}
-
 // A spectrum at any of 31 voltages, with from a thousandth to a billion times the usual power.
 data Shot { volts: u8, power: u8, orders: u8 }
 
@@ -474,7 +411,7 @@ test "no change of power makes a poor fit, or loses the true strength" (
   measured = bench.measure_drifting(shots.map(shot => shot.scan()) + [usual])
   rivals = find(measured, Range { low: 0.05, high: 3.0 }).rivals
   expect covers(rivals, bench.strength)
-  expect not is_poor_fit(measured, rivals[0].best)
+  expect not judging.is_poor_fit(measured, rivals[0].best)
 }
 
 test "noisy sweeps whose power drifts by 5% are seldom poor fits, and keep the true strength" {
@@ -487,29 +424,11 @@ test "noisy sweeps whose power drifts by 5% are seldom poor fits, and keep the t
 
     measured = Bench { strength: 0.924, seed }.measure_drifting(scans)
     rivals = find(measured, searched).rivals
-    if is_poor_fit(measured, rivals[0].best) { poor += 1 }
+    if judging.is_poor_fit(measured, rivals[0].best) { poor += 1 }
     if not covers(rivals, 0.924) { lost += 1 }
   }
 
   expect poor <= 1 and lost <= 2
-}
-
-// Order 2 has 0.9% of the light, so it's only a lift if it's seen in the dim spectrum.
-test "a faint peak is judged to be lifted by its own spectrum's total" {
-  (stray_total, is_poor) = each((100.0, false), (1000.0, true))
-  var groups = List<peaks.Group>()
-  for total in each([100.0, 1000.0], [1000.0, 100.0]) {
-    var own =
-      Bench { strength: 0.9, total }.measure([1.0], [0, 1] + List<Order>.filled(20, 9)).peaks
-    if total == stray_total {
-      own.push(peaks.Peak { volts: 1.0, order: 2, reading: :seen(4.0) })
-    }
-
-    groups.push(peaks.Group { label: "{total}", peaks: own })
-  }
-
-  measured = Measurements.labeled(groups, usual_noise)
-  expect is_poor_fit(measured, Trial { ..scoring.trial(measured, 0.9), misfit: 22.0 }) == is_poor
 }
 
 // The depth at which a high order's share first reaches this one.

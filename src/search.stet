@@ -4,13 +4,10 @@
 // cells, a cell is dropped only if a bound shows that nothing in it fits comparably well, and
 // what's left is cut finer.
 import ./bessel { Range }
+import ./judging
 import ./misfit
 import ./peaks { Measurements }
 import ./scoring { Trial }
-
-// How far a chi-square can be above the best one and still be comparable: three standard
-// deviations.
-pub const margin = 9.0
 
 // Strengths are tried at whole positions along the range, so that a finer cut meets each earlier
 // point exactly.
@@ -23,20 +20,6 @@ const max_cell_depth = 0.005
 
 // A peak is steady across a cell if its amplitude changes by no more than this part of itself.
 const steady_change = 0.1
-
-// The strength uses up one of the peaks that were seen, and so does each spectrum's total.
-pub fn degrees_of_freedom(measured: Measurements) -> F64 {
-  F64(max(measured.seen_count() - measured.spectra.size - 1, 1))
-}
-
-// The largest misfit that's comparable with `best`. If the peaks scatter more than their stated
-// noise, the margin grows to match, so that understating the noise can't hide a rival.
-pub fn threshold(measured: Measurements, best: F64) -> F64 {
-  claim best.is_nan() or result >= best + 9.0
-
-  scaled = margin * best / degrees_of_freedom(measured)
-  if scaled > margin { best + scaled } else { best + margin }
-}
 
 // `cells` cells in a row, starting at the position `start`. `width` is a power of two.
 data Stretch { start: Int, cells: Int, width: Int }
@@ -153,7 +136,7 @@ pub fn profile(measured: Measurements, searched: Range) -> List<Trial> {
 
     swept = sweep(measured, searched, stretch)
     for tried in swept.trials { best = min(best, tried.misfit) }
-    comparable = threshold(measured, best)
+    comparable = judging.threshold(measured, best)
     for (first, cells) in runs(0, stretch.cells, cell => swept.bounds[cell] <= comparable) {
       open = stretch.part(first, cells)
       if not open.is_resolved(whole_depth) {

@@ -10,13 +10,6 @@ fn lowest(trials: [Trial]) -> Trial { trials.min_by(tried => tried.misfit) else 
 expect runs(0, 0, _ => true).is_empty() and runs(0, 2, _ => false).is_empty()
 expect runs(1, 6, cell => cell != 3 and cell != 4) == [(1, 2), (5, 1)]
 
-test "the margin is 9, or more if the peaks scatter more than their noise" {
-  measured = Bench { strength: 0.6 }.measure([1.0, 2.0, 3.0], [0, 1])
-  expect threshold(measured, 0.0) == 9.0
-  expect threshold(measured, 4.0) == 13.0
-  expect threshold(measured, 40.0) == 130.0
-}
-
 test "the search closes in on the true strength, however precise the peaks are" {
   background = each(1.0, 1e-3, 1e-7)
   noise = Noise { floor: 3.0 * background, background, scatter: 0.0 }
@@ -59,13 +52,6 @@ test "two readings of one peak that disagree slightly aren't chased without end"
   noise = Noise { floor: 1e-6, background: 1e-7, scatter: 0.0 }
   readings = [100.0, 100.00001].map(height => Peak { volts: 1.0, order: 1, reading: :seen(height) })
   expect profile(Measurements(readings, noise), searched).size < 10_000
-}
-
-test "each spectrum uses up a degree of freedom, and one is always left" {
-  bench = Bench { strength: 0.9 }
-  expect degrees_of_freedom(bench.measure_drifting(dim_and_bright)) == 3.0
-  expect degrees_of_freedom(bench.measure_drifting(dim_and_bright[1..])) == 2.0
-  expect degrees_of_freedom(bench.measure_drifting(dim_and_bright[..1])) == 1.0
 }
 
 test "an unseen peak is only unsteady if its own spectrum's total could lift it" {
