@@ -1,8 +1,11 @@
 // Maps the misfit over a range of modulator strengths, in radians per volt.
 //
 // A fixed grid would step over the narrow dips that precise peaks make. So the range is cut into
-// cells, a cell is dropped only if a bound shows that nothing in it fits comparably well, and
-// what's left is cut finer.
+// cells, and a cell is dropped only if a bound shows that nothing in it fits comparably well. A run
+// of the cells that are left is cut finer for one of three reasons:
+// 1. It isn't resolved, since its cells are too few or too wide.
+// 2. It's a short run that may hide a dip, inside a resolved one.
+// 3. Its peaks aren't steady, inside a long run that may hide a dip.
 import ./bessel { Range }
 import ./judging
 import ./misfit
@@ -24,8 +27,11 @@ const steady_change = 0.1
 // `cells` cells in a row, starting at the position `start`. `width` is a power of two.
 data Stretch { start: Int, cells: Int, width: Int }
 
-fn Stretch.part(self, first: Int, cells: Int) -> Stretch {
-  Stretch { start: @start + first * @width, cells, width: @width }
+// Some of a stretch's cells, by their indexes from `start` up to `end`.
+data Run { start: Int, end: Int }
+
+fn Stretch.part(self, run: Run) -> Stretch {
+  Stretch { start: @start + run.start * @width, cells: run.end - run.start, width: @width }
 }
 
 fn Stretch.finer(self) -> Stretch {
@@ -111,16 +117,34 @@ fn Sweep.may_hide_dip(self, cell: Int) -> Bool {
   @bounds[cell] < 0.9 * min(@trials[cell].misfit, @trials[cell + 1].misfit) - 1.0
 }
 
-// The runs of chosen cells from `start` up to `end`, each as its first cell and its length.
-fn runs(start: Int, end: Int, is_chosen: fn(Int) -> Bool) -> List<(Int, Int)> {
-  var found = List<(Int, Int)>(), first = start
-  for cell in start..=end {
-    if cell < end and is_chosen(cell) { continue }
-    if cell > first { found.push((first, cell - first)) }
-    first = cell + 1
+// The runs of chosen cells within this one.
+fn Run.runs_where(self, is_chosen: fn(Int) -> Bool) -> List<Run> {
+  var found = List<Run>(), start = @start
+  for cell in @start..=@end {
+    if cell < @end and is_chosen(cell) { continue }
+    if cell > start { found.push(Run { start, end: cell }) }
+    start = cell + 1
   }
 
   found
+}
+
+// The parts of a resolved run that have to be cut finer even so.
+fn Sweep.doubtful_parts(self, stretch: Stretch, resolved: Run, whole_depth: F64) -> List<Stretch> {
+  var parts = List<Stretch>()
+  for doubtful in resolved.runs_where(cell => @may_hide_dip(cell)) {
+    if not stretch.part(doubtful).is_resolved(whole_depth) {
+      // A dip beside a Bessel function's null can be far narrower than the stretch around it.
+      parts.push(stretch.part(doubtful))
+    } else if stretch.width > 1 {
+      // A long run of doubtful cells is a loose bound, and chasing all of it might never end.
+      // Where the peaks are steady the misfit is smooth, so a dip shows in the trials anyway.
+      unsteady = doubtful.runs_where(cell => not @is_steady[cell])
+      parts.append(unsteady.map(run => stretch.part(run)))
+    }
+  }
+
+  parts
 }
 
 // Returns trials in order of strength, which lie close together wherever the fit may be comparable
@@ -129,35 +153,22 @@ pub fn profile(measured: Measurements, searched: Range) -> List<Trial> {
   claim every tried in result { tried.is_scored(measured) }
 
   whole_depth = (searched.high - searched.low) * measured.top_volts
-  var pending = Deque<Stretch>(), kept = List<Trial>(), best = F64.infinity()
-  pending.push_back(Stretch { start: 0, cells: 1, width: last_position }.finer())
-  while pending.pop_front() is some(stretch) {
+  var to_cut = Deque<Stretch>(), kept = List<Trial>(), best = F64.infinity()
+  to_cut.push_back(Stretch { start: 0, cells: 1, width: last_position })
+  while to_cut.pop_front() is some(coarse) {
     invariant every tried in kept { tried.is_scored(measured) }
 
+    stretch = coarse.finer()
     swept = sweep(measured, searched, stretch)
     for tried in swept.trials { best = min(best, tried.misfit) }
     comparable = judging.threshold(measured, best)
-    for (first, cells) in runs(0, stretch.cells, cell => swept.bounds[cell] <= comparable) {
-      open = stretch.part(first, cells)
-      if not open.is_resolved(whole_depth) {
-        pending.push_back(open.finer())
-        continue
-      }
-
-      kept.extend(swept.trials[first..first + cells + 1])
-
-      // A dip beside a Bessel function's null can be far narrower than the stretch around it.
-      for (from, count) in runs(first, first + cells, cell => swept.may_hide_dip(cell)) {
-        doubtful = stretch.part(from, count)
-        if not doubtful.is_resolved(whole_depth) {
-          pending.push_back(doubtful.finer())
-        } else if doubtful.width > 1 {
-          // A long run of doubtful cells is a loose bound, and chasing all of it might never end.
-          // Where the peaks are steady the misfit is smooth, so a dip shows in the trials anyway.
-          for (start, length) in runs(from, from + count, cell => not swept.is_steady[cell]) {
-            pending.push_back(stretch.part(start, length).finer())
-          }
-        }
+    all_cells = Run { start: 0, end: stretch.cells }
+    for open in all_cells.runs_where(cell => swept.bounds[cell] <= comparable) {
+      if stretch.part(open).is_resolved(whole_depth) {
+        kept.extend(swept.trials[open.start..open.end + 1])
+        for part in swept.doubtful_parts(stretch, open, whole_depth) { to_cut.push_back(part) }
+      } else {
+        to_cut.push_back(stretch.part(open))
       }
     }
   }

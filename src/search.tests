@@ -7,8 +7,11 @@ const searched = Range { low: 0.01, high: 10.0 }
 
 fn lowest(trials: [Trial]) -> Trial { trials.min_by(tried => tried.misfit) else panic("no trials") }
 
-expect runs(0, 0, _ => true).is_empty() and runs(0, 2, _ => false).is_empty()
-expect runs(1, 6, cell => cell != 3 and cell != 4) == [(1, 2), (5, 1)]
+expect Run { start: 0, end: 0 }.runs_where(_ => true).is_empty()
+expect Run { start: 0, end: 2 }.runs_where(_ => false).is_empty()
+
+expect Run { start: 1, end: 6 }.runs_where(cell => cell != 3 and cell != 4)
+  == [Run { start: 1, end: 3 }, Run { start: 5, end: 6 }]
 
 test "the search closes in on the true strength, however precise the peaks are" {
   background = each(1.0, 1e-3, 1e-7)
