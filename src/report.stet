@@ -2,7 +2,6 @@
 import printf
 import unicode
 import ./analysis { Analysis }
-import ./bessel { Order }
 import ./calibration { Calibration, invert }
 import ./drive { Division, Recommendation, Verdict }
 import ./figures { significant }
@@ -10,7 +9,7 @@ import ./generator { Volts }
 import ./misfit { Fit }
 import ./peaks { Measurements, Spectrum }
 import ./scoring { Trial }
-import ./separation { Forecast, Proposal }
+import ./separation { Choice, Forecast, Proposal }
 import ./worst_peak { WorstPeak }
 
 // Lines up the rows under their headings, indented.
@@ -128,8 +127,8 @@ fn each_spectrum(spectra: [Spectrum], best: Trial) -> Text {
 // Every digit is printed, since a rounded voltage could fall between the steps.
 fn exact(volts: Volts) -> Text { "{volts.text().without_trailing_zeros()} V" }
 
-fn forecast_row(index: Int, forecast: Forecast, floor: F64) -> List<Text> {
-  (low, high) = (forecast.heights.low, forecast.heights.high)
+fn height_row(index: Int, forecast: Forecast, floor: F64) -> List<Text> {
+  (low, high) = (forecast.range.low, forecast.range.high)
   digits = figures.needed(high, high - low)
   range = if low < floor { "up" } else { significant(low, digits) }
   [
@@ -143,8 +142,8 @@ fn forecast_row(index: Int, forecast: Forecast, floor: F64) -> List<Text> {
   ]
 }
 
-fn paired_forecast_row(index: Int, forecast: Forecast) -> List<Text> {
-  (low, high) = (forecast.heights.low, forecast.heights.high)
+fn percentage_row(index: Int, forecast: Forecast) -> List<Text> {
+  (low, high) = (forecast.range.low, forecast.range.high)
   digits = figures.needed(high, high - low)
   [
     "{index + 1}",
@@ -153,50 +152,47 @@ fn paired_forecast_row(index: Int, forecast: Forecast) -> List<Text> {
   ]
 }
 
-fn separation_verdict(proposal: Proposal) -> Text {
-  count = proposal.forecasts.size
-  pairs = count * (count - 1) / 2
-  if proposal.pairs_apart == pairs {
-    "No two of these ranges overlap."
-  } else if proposal.pairs_apart > 0 {
-    "This separates {proposal.pairs_apart} of the {pairs} pairs, so it may take another round."
-  } else if proposal.paired_with is none {
-    "No single peak was found that's sure to separate any of them. This one comes closest."
-  } else {
-    "No two peaks were found that are sure to separate any of them. These come closest."
+// The parts of a proposal's text that differ between one peak and a pair.
+data Wording {
+  peaks: Text,
+  how_to_add: Text,
+  heading: Text,
+  rows: List<List<Text>>,
+  if_none_apart: Text,
+}
+
+fn wording(choice: Choice, floor: F64) -> Wording {
+  match choice {
+    :peak(order, heights) => Wording {
+      peaks: if order == 0 { "the carrier (order 0)" } else { "order {order}" },
+      how_to_add: "add it to the file",
+      heading: "expected height",
+      rows: List.filled_by(heights.size, i => height_row(i, heights[i], floor)),
+      if_none_apart: "No single peak was found that's sure to separate any of them. This one comes closest.",
+    }
+    :pair(lower, higher, percentages) => Wording {
+      peaks: "orders {lower} and {higher}",
+      how_to_add: "add them as one new spectrum",
+      heading: "order {lower} / sum",
+      rows: List.filled_by(percentages.size, i => percentage_row(i, percentages[i])),
+      if_none_apart: "No two peaks were found that are sure to separate any of them. These come closest.",
+    }
   }
-}
-
-fn next_peak(proposal: Proposal, floor: F64) -> Text {
-  forecasts = proposal.forecasts
-  peak = if proposal.order == 0 { "the carrier (order 0)" } else { "order {proposal.order}" }
-  heights = columns(
-    ["#", "expected height", "range"],
-    List.filled_by(forecasts.size, index => forecast_row(index, forecasts[index], floor)),
-  )
-
-  "{peak} at {exact(proposal.volts)}, add it to the file and run again:\n{heights}"
-}
-
-fn next_pair(proposal: Proposal, second: Order) -> Text {
-  forecasts = proposal.forecasts
-  peaks = "orders {proposal.order} and {second}"
-  shares = columns(
-    ["#", "order {proposal.order} / sum", "range"],
-    List.filled_by(forecasts.size, index => paired_forecast_row(index, forecasts[index])),
-  )
-
-  "{peaks} at {exact(proposal.volts)}, add them as one new spectrum and run again:\n{shares}"
 }
 
 fn next_measurement(proposal: Proposal, floor: F64) -> Text {
-  what = if proposal.paired_with is some(second) {
-    next_pair(proposal, second)
+  Wording { peaks, how_to_add, heading, rows, if_none_apart } = wording(proposal.choice, floor)
+  (apart, pairs) = (proposal.merit.pairs_apart, rows.size * (rows.size - 1) / 2)
+  verdict: Text = if apart == pairs {
+    "No two of these ranges overlap."
+  } else if apart > 0 {
+    "This separates {apart} of the {pairs} pairs, so it may take another round."
   } else {
-    next_peak(proposal, floor)
+    if_none_apart
   }
 
-  "To tell them apart, measure {what}{separation_verdict(proposal)}\n"
+  task = "measure {peaks} at {exact(proposal.volts)}, {how_to_add} and run again"
+  "To tell them apart, {task}:\n{columns(["#", heading, "range"], rows)}{verdict}\n"
 }
 
 // Three figures could make a share that misses a fine tolerance look just like the wanted one.

@@ -1,5 +1,6 @@
 import ./bench { made_up_trial }
 import ./bessel { Range }
+import ./separation { Merit }
 
 test "a voltage is printed exactly" (units: u64) {
   volts = Volts.units(Int(units / 2))
@@ -11,22 +12,28 @@ test "the verdict names its voltage in full" {
   expect drive_verdict(:tentative(1.975308624)).starts_with("Try 1.975308624 V, and measure there")
 }
 
-fn proposal_text(pairs_apart: Int, order: Order = 7, paired_with: Order? = none) -> Text {
-  forecast = Forecast { expected: 50.0, heights: Range { low: 45.0, high: 55.0 } }
-  forecasts = List.filled(3, forecast)
-  next_measurement(Proposal { volts: 1.975308624, order, paired_with, forecasts, pairs_apart }, 3.0)
+const three_forecasts: List<Forecast> =
+  List.filled(3, Forecast { expected: 50.0, range: Range { low: 45.0, high: 55.0 } })
+
+// The proposal's text if it parts 0, 1, 2 and 3 pairs of rivals.
+fn proposal_texts(choice: Choice) -> List<Text> {
+  List.filled_by(4, pairs_apart => {
+    merit = Merit { pairs_apart, least_clearance: 0.0 }
+    next_measurement(Proposal { volts: 1.975308624, choice, merit }, 3.0)
+  })
 }
 
 test "a proposal names its peak, and only says that no ranges overlap if none do" {
-  expect proposal_text(3).starts_with("To tell them apart, measure order 7 at 1.975308624 V,")
-  expect proposal_text(3).ends_with("\nNo two of these ranges overlap.\n")
-  expect proposal_text(2).contains("\nThis separates 2 of the 3 pairs")
-  expect proposal_text(1).contains("\nThis separates 1 of the 3 pairs")
-  expect proposal_text(0).contains("\nNo single peak was found")
+  texts = proposal_texts(:peak(7, three_forecasts))
+  expect texts[3].starts_with("To tell them apart, measure order 7 at 1.975308624 V,")
+  expect texts[3].ends_with("\nNo two of these ranges overlap.\n")
+  expect texts[2].contains("\nThis separates 2 of the 3 pairs")
+  expect texts[1].contains("\nThis separates 1 of the 3 pairs")
+  expect texts[0].contains("\nNo single peak was found")
 }
 
 test "a proposal of two peaks names both, and has its own words if it separates nothing" {
-  texts = List.filled_by(4, pairs_apart => proposal_text(pairs_apart, order: 1, paired_with: 2))
+  texts = proposal_texts(:pair(1, 2, three_forecasts))
   expect texts[3].lines() == [
     "To tell them apart, measure orders 1 and 2 at 1.975308624 V, add them as one new spectrum and run again:",
     "  #  order 1 / sum             range",
@@ -42,8 +49,8 @@ test "a proposal of two peaks names both, and has its own words if it separates 
 }
 
 test "a narrow range of percentages is printed with enough figures to show it" {
-  forecast = Forecast { expected: 99.997, heights: Range { low: 99.995, high: 100.0 } }
-  expect paired_forecast_row(0, forecast) == ["1", "99.99700%", "99.99500% to 100.0000%"]
+  forecast = Forecast { expected: 99.997, range: Range { low: 99.995, high: 100.0 } }
+  expect percentage_row(0, forecast) == ["1", "99.99700%", "99.99500% to 100.0000%"]
 }
 
 fn rival(low: F64, high: F64) -> Calibration {

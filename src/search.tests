@@ -1,4 +1,5 @@
 import ./bench { Bench, dim_and_bright }
+import ./bessel { Bessel }
 import ./misfit { Fit }
 import ./noise { Noise }
 import ./peaks { Peak }
@@ -77,6 +78,6 @@ test "a sweep of any one order is searched in under 3,000 trials" (drawn: u8, se
   bench = Bench { strength: 0.27 * F64(order), total: 10_000.0, seed: Int(seed) }
   measured = bench.measure(List.filled_by(40, i => F64(i + 1) / 8.0), [order])
   trials = profile(measured, Range { low: 0.001, high: 1.2 * bench.strength })
-  expect bessel.Bessel.jn.calls.size < 3000
+  expect Bessel.jn.calls.size < 3000
   expect lowest(trials).misfit < scoring.trial(measured, bench.strength).misfit + 0.1
 }

@@ -15,42 +15,56 @@ const allowed_deviations = 2.0
 // step.
 const fineness = 200
 
-// What the new peak would read if one calibration were right, with its range and the noise allowed
-// for. All heights under the floor look alike, so they count as the floor. If the peak is paired
-// with another, its heights are percentages of their sum.
-pub data Forecast { expected: F64, heights: Range }
+// What a new measurement would give if one calibration were right. The range allows for that
+// calibration's own, and for the noise.
+pub data Forecast { expected: F64, range: Range }
 
-pub data Proposal {
-  volts: Volts,
-  order: Order,
-  paired_with: Order? = none,  // A higher order, to measure at the same power.
-  forecasts: List<Forecast>,   // One for each rival.
-  pairs_apart: Int,            // How many pairs of forecasts don't overlap.
+// What to measure, with a forecast for each rival. A pair is measured at one power, and its
+// forecasts are of the lower order's height as a percentage of their sum.
+pub type Choice =
+  | peak(order: Order, heights: List<Forecast>)
+  | pair(lower: Order, higher: Order, percentages: List<Forecast>)
+
+pub fn Choice.forecasts(self) -> [Forecast] {
+  match self {
+    :peak(_, heights) => heights
+    :pair(_, _, percentages) => percentages
+  }
 }
 
-// Five strengths across a calibration's range, and the totals that fit at each.
+// How many pairs of forecasts don't overlap, and the clearance between the closest neighbors.
+pub data Merit { pairs_apart: Int, least_clearance: F64 }
+
+pub data Proposal { volts: Volts, choice: Choice, merit: Merit }
+
+// Five strengths across a calibration's range, and the totals to forecast with at each.
 data Outline { best_total: F64, strengths: [F64; 5], totals: List<Range> }
 
-// If the power drifts, a new spectrum's total isn't known, and won't depend on which rival is
-// right. So all of them get the lowest that any has had so far.
-fn outline_all(measured: Measurements, findings: Findings) -> List<Outline> {
-  least_total =
-    findings.rivals.map(rival => rival.best.lowest_total()).min() else panic("there's a rival")
+fn strengths_across(rival: Calibration) -> [F64; 5] {
+  (low, best, high) = (rival.strengths.low, rival.best.strength, rival.strengths.high)
+  [low, (low + best) / 2.0, best, (best + high) / 2.0, high]
+}
+
+fn outlines_at_fitted_totals(measured: Measurements, findings: Findings) -> List<Outline> {
   findings.rivals.map(rival => {
-    (low, best, high) = (rival.strengths.low, rival.best.strength, rival.strengths.high)
-    strengths = [low, (low + best) / 2.0, best, (best + high) / 2.0, high]
-    if measured.is_labeled() {
-      Outline { best_total: least_total, strengths, totals: List.filled(5, Range.at(least_total)) }
-    } else {
-      totals =
-        strengths.map(strength => scoring.totals_within(measured, strength, findings.threshold))
-      Outline { best_total: rival.best.lowest_total(), strengths, totals }
-    }
+    strengths = strengths_across(rival)
+    totals =
+      strengths.map(strength => scoring.totals_within(measured, strength, findings.threshold))
+    Outline { best_total: rival.best.lowest_total(), strengths, totals }
   })
 }
 
-// `amplitudes` are the new peak's, at each of the outline's strengths.
-fn Outline.forecast(self, volts: F64, amplitudes: [F64], noise: Noise) -> Forecast {
+// If the power drifts, a new spectrum's total isn't known, and won't depend on which rival is
+// right. So all of them get the lowest that any has had so far.
+fn outlines_at_least_total(rivals: [Calibration]) -> List<Outline> {
+  total = rivals.map(rival => rival.best.lowest_total()).min() else panic("there's a rival")
+  totals = List.filled(5, Range.at(total))
+  rivals.map(rival => Outline { best_total: total, strengths: strengths_across(rival), totals })
+}
+
+// `amplitudes` are the new peak's, at each of the outline's strengths. All heights under the floor
+// look alike, so they count as the floor.
+fn Outline.forecast_height(self, volts: F64, amplitudes: [F64], noise: Noise) -> Forecast {
   expected = @best_total * amplitudes[2] * amplitudes[2]
   var heights = Range.at(expected)
   for i in 0..4 {
@@ -63,14 +77,14 @@ fn Outline.forecast(self, volts: F64, amplitudes: [F64], noise: Noise) -> Foreca
   (low, high) = (max(heights.low, noise.floor), max(heights.high, noise.floor))
   Forecast {
     expected: max(expected, noise.floor),
-    heights: Range {
+    range: Range {
       low: low - allowed_deviations * noise.deviation(low),
       high: high + allowed_deviations * noise.deviation(high),
     },
   }
 }
 
-fn forecast_all(outlines: [Outline], volts: F64, order: Order, noise: Noise) -> List<Forecast> {
+fn forecast_heights(outlines: [Outline], volts: F64, order: Order, noise: Noise) -> List<Forecast> {
   var depths = List<F64>()
   for rival in outlines {
     for strength in rival.strengths { depths.push(strength * volts) }
@@ -79,7 +93,7 @@ fn forecast_all(outlines: [Outline], volts: F64, order: Order, noise: Noise) -> 
   amplitudes = Bessel.jn(List.filled(depths.size, order), depths)
   List.filled_by(
     outlines.size,
-    i => outlines[i].forecast(volts, amplitudes[5 * i..5 * i + 5], noise),
+    i => outlines[i].forecast_height(volts, amplitudes[5 * i..5 * i + 5], noise),
   )
 }
 
@@ -87,45 +101,34 @@ fn forecast_all(outlines: [Outline], volts: F64, order: Order, noise: Noise) -> 
 fn percent_of_sum(first: F64, second: F64) -> F64 { 100.0 / (1.0 + second / first) }
 
 // A peak that may be under the floor may be as low as 0.
-fn Forecast.lowest(self, floor: F64) -> F64 {
-  if @heights.low < floor { 0.0 } else { @heights.low }
+fn lowest_height(height: Forecast, floor: F64) -> F64 {
+  if height.range.low < floor { 0.0 } else { height.range.low }
 }
 
-fn Forecast.beside(self, second: Forecast, floor: F64) -> Forecast {
+// The first of two heights, as a percentage of their sum.
+fn forecast_percentage(first: Forecast, second: Forecast, floor: F64) -> Forecast {
   Forecast {
-    expected: percent_of_sum(@expected, second.expected),
-    heights: Range {
-      low: percent_of_sum(@lowest(floor), second.heights.high),
-      high: percent_of_sum(@heights.high, second.lowest(floor)),
+    expected: percent_of_sum(first.expected, second.expected),
+    range: Range {
+      low: percent_of_sum(lowest_height(first, floor), second.range.high),
+      high: percent_of_sum(first.range.high, lowest_height(second, floor)),
     },
   }
-}
-
-// A peak that could be proposed, alone or as the first of a pair.
-data Choice { order: Order, paired_with: Order? }
-
-fn Choice.forecasts(self, outlines: [Outline], volts: F64, noise: Noise) -> List<Forecast> {
-  firsts = forecast_all(outlines, volts, @order, noise)
-  second_order = @paired_with else return firsts
-  seconds = forecast_all(outlines, volts, second_order, noise)
-  List.filled_by(outlines.size, i => firsts[i].beside(seconds[i], noise.floor))
 }
 
 // The distance between two forecasts, over how far they reach toward each other. It's above 1 if
 // they don't overlap.
 fn clearance(lower: Forecast, upper: Forecast) -> F64 {
   if upper.expected == lower.expected { return 0.0 }
-  reach = (lower.heights.high - lower.expected) + (upper.expected - upper.heights.low)
+  reach = (lower.range.high - lower.expected) + (upper.expected - upper.range.low)
   (upper.expected - lower.expected) / reach
 }
 
-data Merit { pairs_apart: Int, least_clearance: F64 }
-
 fn merit(forecasts: [Forecast]) -> Merit {
   rising = forecasts.sorted_by(forecast => forecast.expected)
-  lows = forecasts.map(forecast => forecast.heights.low).sorted_by(low => low)
+  lows = forecasts.map(forecast => forecast.range.low).sorted_by(low => low)
   pairs_apart =
-    forecasts.sum(lower => lows.size - lows.partition_point(low => low <= lower.heights.high))
+    forecasts.sum(lower => lows.size - lows.partition_point(low => low <= lower.range.high))
   var least_clearance = F64.infinity()
   for i in 1..rising.size {
     least_clearance = min(least_clearance, clearance(rising[i - 1], rising[i]))
@@ -152,19 +155,50 @@ fn orders_to_try(measured: Measurements) -> List<Order> {
   orders.keys()
 }
 
-fn choices_to_try(measured: Measurements) -> List<Choice> {
-  claim result.size > 0
-  claim every choice in result { (choice.paired_with is not none) == measured.is_labeled() }
+const pairs_to_try: List<(Order, Order)> = [(0, 1), (0, 2), (1, 2)]
 
-  if not measured.is_labeled() {
-    return orders_to_try(measured).map(order => Choice { order, paired_with: none })
+fn pairs_at(outlines: [Outline], volts: F64, noise: Noise) -> List<Choice> {
+  by_order = List.filled_by(3, order => forecast_heights(outlines, volts, order, noise))
+  pairs_to_try.map(((lower, higher)) => {
+    percentages = List.filled_by(
+      outlines.size,
+      i => forecast_percentage(by_order[lower][i], by_order[higher][i], noise.floor),
+    )
+
+    Choice.pair(lower, higher, percentages)
+  })
+}
+
+// What kind of measurement to look for, and the outlines to forecast it from.
+type Plan =
+  | one_peak(outlines: List<Outline>, orders: List<Order>)
+  | two_peaks(outlines: List<Outline>)
+
+fn Plan.new(measured: Measurements, findings: Findings) -> Plan {
+  claim (result is :two_peaks(_)) == measured.is_labeled()
+
+  if measured.is_labeled() {
+    :two_peaks(outlines_at_least_total(findings.rivals))
+  } else {
+    :one_peak(outlines_at_fitted_totals(measured, findings), orders_to_try(measured))
+  }
+}
+
+fn Plan.choices_at(self, volts: F64, noise: Noise) -> List<Choice> {
+  proved require if self is :one_peak(_, orders) { orders.size > 0 }
+  claim result.size > 0
+  claim every choice in result {
+    match choice {
+      :peak(order, _) => self is :one_peak(_, orders) and orders.has(order)
+      :pair(lower, higher, _) => self is :two_peaks(_) and lower < higher <= 2
+    }
   }
 
-  [
-    Choice { order: 0, paired_with: 1 },
-    Choice { order: 0, paired_with: 2 },
-    Choice { order: 1, paired_with: 2 },
-  ]
+  match self {
+    :one_peak(outlines, orders) =>
+      orders.map(order => Choice.peak(order, forecast_heights(outlines, volts, order, noise)))
+    :two_peaks(outlines) => pairs_at(outlines, volts, noise)
+  }
 }
 
 fn next_setting(steps: Int, last_step: Int) -> Int {
@@ -177,51 +211,52 @@ fn next_setting(steps: Int, last_step: Int) -> Int {
   steps + min(max(steps / fineness, 1), last_step - steps)
 }
 
+// Whether it's two of the orders 0, 1 and 2 if the power may drift, and otherwise one peak. A
+// spectrum at 0 V would be left out, so it only suits if not even one step is allowed.
+spec fn Proposal.suits(self, measured: Measurements, generator: Generator) -> Bool {
+  match @choice {
+    :peak(order, _) => not measured.is_labeled() and can_measure(measured, order)
+    :pair(lower, higher, _) => measured.is_labeled()
+      and lower < higher <= 2
+      and if @volts == 0 { generator.limit < generator.step }
+  }
+}
+
+// Whether `best` parts at least as many pairs of rivals as each choice that's been tried.
+spec fn parts_most_so_far(best: Proposal?) -> Bool {
+  every merit(_) returned tried {
+    best is some(top) and tried.pairs_apart <= top.merit.pairs_apart
+  }
+}
+
 // Prefers the choice that parts the most pairs of rivals, and then the one whose closest neighbors
 // are furthest apart. A tie goes to the one that's tried first.
 pub fn propose(measured: Measurements, findings: Findings, generator: Generator) -> Proposal {
   claim generator.allows(result.volts)
-  claim can_measure(measured, result.order)
-
-  // It's two of the orders 0, 1 and 2 if the power may drift, and otherwise one peak.
-  claim (result.paired_with is not none) == measured.is_labeled()
-  claim if result.paired_with is some(second) { result.order < second <= 2 }
-
-  // A spectrum at 0 V would be left out, so it's only proposed if not even one step is allowed.
-  claim if result.paired_with is not none and result.volts == 0 { generator.limit < generator.step }
+  claim result.suits(measured, generator)
 
   // No choice that was tried parts more pairs.
-  claim every merit(_) returned scored { scored.pairs_apart <= result.pairs_apart }
+  claim every merit(_) returned scored { scored.pairs_apart <= result.merit.pairs_apart }
 
-  outlines = outline_all(measured, findings)
-  choices = choices_to_try(measured)
+  plan = Plan.new(measured, findings)
   last_step = generator.last_step()
-  var best = Proposal { volts: 0, order: 0, forecasts: [], pairs_apart: 0 }
-  var best_merit: Merit? = none
-  var steps = if measured.is_labeled() { min(1, last_step) } else { 0 }
+  var best: Proposal? = none
+  var steps = if plan is :two_peaks(_) { min(1, last_step) } else { 0 }
   loop {
-    invariant can_measure(measured, best.order)
-    invariant if best_merit is some(top) { top.pairs_apart == best.pairs_apart }
-    invariant if best_merit is not none { (best.paired_with is not none) == measured.is_labeled() }
-    invariant if best_merit is none { merit never called }
-    invariant every merit(_) returned scored { scored.pairs_apart <= best.pairs_apart }
+    invariant parts_most_so_far(best)
+    invariant if best is some(top) { top.suits(measured, generator) }
 
     volts = generator.volts_at(steps)
-    for at, choice in choices {
-      invariant at == 0 or best_merit is not none
-      invariant if best_merit is some(top) { top.pairs_apart == best.pairs_apart }
-      invariant if best_merit is none { merit never called }
-      invariant every merit(_) returned tried { tried.pairs_apart <= best.pairs_apart }
+    for choice in plan.choices_at(F64(volts), measured.noise) {
+      invariant parts_most_so_far(best)
+      invariant if best is some(top) { top.suits(measured, generator) }
 
-      forecasts = choice.forecasts(outlines, F64(volts), measured.noise)
-      scored = merit(forecasts)
-      if best_merit is some(earlier) and not scored.beats(earlier) { continue }
-      Choice { order, paired_with } = choice
-      best = Proposal { volts, order, paired_with, forecasts, pairs_apart: scored.pairs_apart }
-      best_merit = scored
+      scored = merit(choice.forecasts())
+      if best is some(earlier) and not scored.beats(earlier.merit) { continue }
+      best = Proposal { volts, choice, merit: scored }
     }
 
-    if steps == last_step { return best }
+    if steps == last_step { return best else panic("there's a choice") }
     steps = next_setting(steps, last_step)
   }
 }

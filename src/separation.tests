@@ -5,7 +5,7 @@ const searched = Range { low: 0.01, high: 2.6 }
 const usual_generator = Generator { step: 0.05, limit: 5 }
 
 fn around(expected: F64, reach: F64) -> Forecast {
-  Forecast { expected, heights: Range { low: expected - reach, high: expected + reach } }
+  Forecast { expected, range: Range { low: expected - reach, high: expected + reach } }
 }
 
 test "a pair is apart only if its forecasts don't touch" {
@@ -31,19 +31,15 @@ test "whichever rival is right, the proposed peak leaves just that one" {
   measured = Bench { strength: 0.92 }.measure([0.0, 2.2], [0])
   findings = calibration.find(measured, searched)
   proposal = propose(measured, findings, usual_generator)
-  expect findings.rivals.size == 3 and proposal.pairs_apart == 3
+  expect findings.rivals.size == 3 and proposal.merit.pairs_apart == 3
+  :peak(order, heights) = proposal.choice else panic("expected one peak")
   for index, truth in findings.rivals {
     bench = Bench { strength: truth.best.strength, total: truth.best.fits[0].total }
-    height = bench.height(F64(proposal.volts), proposal.order)
-    forecast = proposal.forecasts[index].heights
+    height = bench.height(F64(proposal.volts), order)
+    forecast = heights[index].range
     expect forecast.low <= max(height, measured.noise.floor) <= forecast.high
 
-    new = Peak {
-      volts: F64(proposal.volts),
-      order: proposal.order,
-      reading: measured.noise.reading(height),
-    }
-
+    new = Peak { volts: F64(proposal.volts), order, reading: measured.noise.reading(height) }
     left = calibration.find(Measurements(measured.peaks + [new], measured.noise), searched).rivals
     expect left.size == 1 and left[0].best.strength.is_near(truth.best.strength, 1e-4)
   }
@@ -53,13 +49,13 @@ test "rivals that differ only under the floor aren't said to be apart" {
   measured = Bench { strength: 0.92 }.measure([0.0, 2.2], [0])
   findings = calibration.find(measured, searched)
   proposal = propose(measured, findings, Generator { step: 0.01, limit: 0.025 })
-  expect proposal.pairs_apart == 0 and proposal.volts <= 0.02
+  expect proposal.merit.pairs_apart == 0 and proposal.volts <= 0.02
 }
 
 test "a generator with very many steps is searched quickly" {
   measured = Bench { strength: 0.92 }.measure([0.0, 2.2], [0])
   finest = Generator { step: 0.000000001, limit: 9_000_000_000 }
-  expect propose(measured, calibration.find(measured, searched), finest).pairs_apart == 3
+  expect propose(measured, calibration.find(measured, searched), finest).merit.pairs_apart == 3
 }
 
 test "an order in the file is proposed if it does better than those near the carrier" {
@@ -69,8 +65,8 @@ test "an order in the file is proposed if it does better than those near the car
   wide = Measurements(carrier.peaks + [dark], carrier.noise)
   findings = calibration.find(carrier, searched)
   generator = Generator { step: 5, limit: 5 }
-  expect propose(carrier, findings, generator).order <= 2
-  expect propose(wide, findings, generator).order == 6
+  expect propose(carrier, findings, generator).choice is :peak(0..=2, _)
+  expect propose(wide, findings, generator).choice is :peak(6, _)
 }
 
 // The merit from its definition, by looking at every pair of forecasts.
@@ -78,11 +74,11 @@ fn plain_merit(forecasts: [Forecast]) -> (Int, F64) {
   var apart = 0, least = F64.infinity()
   for i, a in forecasts {
     for j, b in forecasts {
-      if a.heights.high < b.heights.low { apart += 1 }
+      if a.range.high < b.range.low { apart += 1 }
       is_next =
         a.expected <= b.expected and not forecasts.any(c => a.expected < c.expected < b.expected)
       if i != j and is_next {
-        reach = (a.heights.high - a.expected) + (b.expected - b.heights.low)
+        reach = (a.range.high - a.expected) + (b.expected - b.range.low)
         least = min(least, (b.expected - a.expected) / reach)
       }
     }
@@ -108,14 +104,14 @@ test "no step and order do better than the proposal" (survey: Survey, step: u8, 
   size = Volts.units((Int(step) + 10) * 1_000_000)
   proposal = propose(measured, findings, Generator { step: size, limit: size * last_step + 0.001 })
 
-  outlines = outline_all(measured, findings)
-  expect proposal.forecasts
-    == forecast_all(outlines, F64(proposal.volts), proposal.order, measured.noise)
-  proposed = plain_merit(proposal.forecasts)
-  expect proposal.pairs_apart == proposed.0
+  :peak(chosen, heights) = proposal.choice else panic("expected one peak")
+  outlines = outlines_at_fitted_totals(measured, findings)
+  expect heights == forecast_heights(outlines, F64(proposal.volts), chosen, measured.noise)
+  proposed = plain_merit(heights)
+  expect proposal.merit.pairs_apart == proposed.0
   for setting in 0..=last_step {
     for order in [0, 1, 2, measured.peaks[2].order] {
-      expect plain_merit(forecast_all(outlines, F64(size * setting), order, measured.noise))
+      expect plain_merit(forecast_heights(outlines, F64(size * setting), order, measured.noise))
         <= proposed
     }
   }
@@ -123,8 +119,9 @@ test "no step and order do better than the proposal" (survey: Survey, step: u8, 
 
 // The least and greatest heights that fits of this strength predict for the proposed peak.
 fn predicted(measured: Measurements, findings: Findings, next: Proposal, strength: F64) -> Range {
+  :peak(order, _) = next.choice else panic("expected one peak")
   totals = scoring.totals_within(measured, strength, findings.threshold)
-  heights = totals.times(Bench { strength, total: 1.0 }.height(F64(next.volts), next.order))
+  heights = totals.times(Bench { strength, total: 1.0 }.height(F64(next.volts), order))
   Range {
     low: max(heights.low, measured.noise.floor),
     high: max(heights.high, measured.noise.floor),
@@ -136,7 +133,7 @@ fn check_forecasts(measured: Measurements) {
   findings = calibration.find(measured, searched)
   proposal = propose(measured, findings, usual_generator)
   for index, rival in findings.rivals {
-    forecast = proposal.forecasts[index].heights
+    forecast = proposal.choice.forecasts()[index].range
     for part in 0..=10 {
       strength =
         rival.strengths.low + (rival.strengths.high - rival.strengths.low) * F64(part) / 10.0
@@ -161,17 +158,17 @@ test "a forecast holds its rival's predictions where the greatest total lies bet
   check_forecasts(Survey { strength: 8, order: 0, seed: 10 }.measure())
 }
 
-fn percentages(first: Forecast, second: Forecast) -> List<F64> {
-  paired = first.beside(second, 3.0)
-  [paired.heights.low, paired.expected, paired.heights.high].map(percent => percent.round_to(9))
+fn rounded_percentages(first: Forecast, second: Forecast) -> List<F64> {
+  paired = forecast_percentage(first, second, 3.0)
+  [paired.range.low, paired.expected, paired.range.high].map(percent => percent.round_to(9))
 }
 
 test "a percentage runs between opposite ends of two ranges, which start at 0 under the floor" {
-  expect percentages(around(30.0, 10.0), around(70.0, 10.0)) == [20.0, 30.0, 40.0]
-  expect percentages(around(5.0, 2.0), around(95.0, 2.0)) == [3.0, 5.0, 7.0]
-  expect percentages(around(4.0, 2.0), around(96.0, 2.0)) == [0.0, 4.0, 6.0]
-  expect percentages(around(96.0, 2.0), around(4.0, 2.0)) == [94.0, 96.0, 100.0]
-  expect percentages(around(3.0, 2.0), around(3.0, 2.0)) == [0.0, 50.0, 100.0]
+  expect rounded_percentages(around(30.0, 10.0), around(70.0, 10.0)) == [20.0, 30.0, 40.0]
+  expect rounded_percentages(around(5.0, 2.0), around(95.0, 2.0)) == [3.0, 5.0, 7.0]
+  expect rounded_percentages(around(4.0, 2.0), around(96.0, 2.0)) == [0.0, 4.0, 6.0]
+  expect rounded_percentages(around(96.0, 2.0), around(4.0, 2.0)) == [94.0, 96.0, 100.0]
+  expect rounded_percentages(around(3.0, 2.0), around(3.0, 2.0)) == [0.0, 50.0, 100.0]
 }
 
 const two_peaks = Scan { power: 1.0, voltages: [2.2], orders: [0, 1] }
@@ -180,13 +177,14 @@ test "whichever rival is right, the proposed pair leaves just that one, at anoth
   measured = Bench { strength: 0.92 }.measure_drifting([two_peaks])
   findings = calibration.find(measured, searched)
   proposal = propose(measured, findings, usual_generator)
-  expect findings.rivals.size == 3 and proposal.pairs_apart == 3
+  expect findings.rivals.size == 3 and proposal.merit.pairs_apart == 3
   (volts, index) = (F64(proposal.volts), each(0..3))
-  orders: List<Order> = [proposal.order, proposal.paired_with else panic("expected a pair")]
+  :pair(lower, higher, percentages) = proposal.choice else panic("expected a pair")
+  orders: List<Order> = [lower, higher]
   truth = findings.rivals[index].best
   bench = Bench { strength: truth.strength, total: truth.fits[0].total }
   heights = orders.map(order => bench.height(volts, order))
-  forecast = proposal.forecasts[index].heights
+  forecast = percentages[index].range
   expect forecast.low <= 100.0 * heights[0] / heights.sum() <= forecast.high
 
   new = Scan { power: each(0.7, 1.0, 30.0), voltages: [volts], orders }
@@ -199,7 +197,7 @@ test "a tie between pairs goes to the lowest voltage above 0, and the lowest ord
   found = calibration.find(measured, searched)
   twins = Findings { ..found, rivals: List.filled(2, found.rivals[0]) }
   proposal = propose(measured, twins, usual_generator)
-  expect proposal.volts == 0.05 and proposal.order == 0 and proposal.paired_with == 1
+  expect proposal.volts == 0.05 and proposal.choice is :pair(0, 1, _)
 }
 
 test "a pair is only proposed at 0 V if there's no other voltage to try" {
@@ -239,7 +237,7 @@ fn plain_pair(rival: Calibration, total: F64, volts: F64, orders: (Order, Order)
     (plain_heights(rival, total, volts, orders.0), plain_heights(rival, total, volts, orders.1))
   Forecast {
     expected: 100.0 * a[1] / (a[1] + b[1]),
-    heights: Range { low: 100.0 * a[0] / (a[0] + b[2]), high: 100.0 * a[2] / (a[2] + b[0]) },
+    range: Range { low: 100.0 * a[0] / (a[0] + b[2]), high: 100.0 * a[2] / (a[2] + b[0]) },
   }
 }
 
@@ -254,18 +252,18 @@ test "no step and pair of orders do better than the proposed pair" (
   findings = calibration.find(measured, searched)
   step = Volts(0.02)
   proposal = propose(measured, findings, Generator { step, limit: step * Int(steps) + 0.001 })
-  second = proposal.paired_with else panic("expected a pair")
+  :pair(lower, higher, percentages) = proposal.choice else panic("expected a pair")
   total = findings.rivals.flat_map(rival => rival.best.fits.map(fit => fit.total)).min()
     else panic("expected a spectrum")
-  for i, forecast in proposal.forecasts {
-    plain = plain_pair(findings.rivals[i], total, F64(proposal.volts), (proposal.order, second))
+  for i, forecast in percentages {
+    plain = plain_pair(findings.rivals[i], total, F64(proposal.volts), (lower, higher))
     expect forecast.expected.is_near(plain.expected, 1e-9)
-    expect forecast.heights.low.is_near(plain.heights.low, 1e-9)
-    expect forecast.heights.high.is_near(plain.heights.high, 1e-9)
+    expect forecast.range.low.is_near(plain.range.low, 1e-9)
+    expect forecast.range.high.is_near(plain.range.high, 1e-9)
   }
 
-  (pairs_apart, least_clearance) = plain_merit(proposal.forecasts)
-  expect proposal.forecasts.size == findings.rivals.size and proposal.pairs_apart == pairs_apart
+  (pairs_apart, least_clearance) = plain_merit(percentages)
+  expect percentages.size == findings.rivals.size and proposal.merit.pairs_apart == pairs_apart
   pairs: List<(Order, Order)> = [(0, 1), (0, 2), (1, 2)]
   expect (proposal.volts == 0) == (steps == 0)
   for setting in min(1, Int(steps))..=Int(steps) {
@@ -293,6 +291,6 @@ test "only the least of the rivals' totals matters to a pair" (survey: Survey, l
   uneven = List.filled_by(4, i => with_total(found.rivals[i % 3 % found.rivals.size], totals[i]))
   even = uneven.map(rival => with_total(rival, least))
   proposal = propose(measured, Findings { ..found, rivals: uneven }, usual_generator)
-  expect proposal.forecasts[0] == proposal.forecasts[3]
+  expect proposal.choice.forecasts()[0] == proposal.choice.forecasts()[3]
   expect proposal == propose(measured, Findings { ..found, rivals: even }, usual_generator)
 }
