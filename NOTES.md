@@ -68,7 +68,6 @@ These are the ones that neither SPEC.md nor README.md gives.
 - The drive voltage is at the lowest dip in the error that's within `--tolerance`, or else the
   closest of all. With several `--want`s, the error is the largest of theirs. Of two dips that are
   very close, with every step between them within `--tolerance`, it may be at either.
-- A division of light is the percentage of all the light in each named peak.
 
 ### The next measurement
 - A single peak may be proposed at 0 V.
